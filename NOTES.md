@@ -1,0 +1,19 @@
+# Notes
+
+## Open questions
+- **May a write go to a different place each time?** The spec doesn't say. Here it always does,
+  since a write in place can't be undone: more cells may stick while the old bytes are put back. The
+  price is one page of capacity, and wear that is spread more evenly than writes in place would
+  spread it.
+- **How hard should a write look for a replacement?** It tries every free page and every two
+  unpaired pages. It doesn't split a working pair to match the halves with others, though that could
+  sometimes yield one more pair.
+- **Does the layer's own bookkeeping wear?** Here it doesn't. Pointers, fault bitmaps and the page
+  table are taken to be reliable. Spare cells do wear.
+
+## Rules that must always hold
+1. Two pages are paired only if no byte position is faulty in both.
+2. Every acknowledged write reads back exactly, until I overwrite or discard that page.
+3. No physical page serves two logical pages.
+4. A write that can't be stored fails openly, and all that I stored earlier stays readable.
+5. An overwrite isn't refused while there is a free page, or two unpaired pages that fit together.
