@@ -1,0 +1,65 @@
+// Which byte positions of a page can't be trusted, at one bit for each.
+
+import masks
+
+pub type FaultMap { words: List<u64> }
+
+pub fn FaultMap.new(page_size: Size) -> FaultMap {
+  FaultMap { words: List.filled(page_size.ceil_div(64), u64(0)) }
+}
+
+pub fn FaultMap.has(self, position: Size) -> Bool {
+  @words.get(position / 64) is some(word) and ((word >> (position % 64)) & 1) == 1
+}
+
+pub fn FaultMap.is_empty(self) -> Bool { @words.all(word => word == 0) }
+
+pub fn FaultMap.add(edit self, position: Size) {
+  @words[position / 64] |= u64(1) << (position % 64)
+}
+
+// Whether some position is faulty in both maps. Each step compares 64 positions.
+pub fn FaultMap.overlaps(self, other: FaultMap) -> Bool {
+  require other.words.size == @words.size
+
+  for index, word in @words {
+    if (word & other.words[index]) != 0 { return true }
+  }
+
+  false
+}
+
+// The faulty positions, in ascending order.
+pub fn FaultMap.positions(self) -> List<Size> {
+  var found = List<Size>()
+  for index, word in @words { push_positions(edit found, index * 64, word) }
+  found
+}
+
+// The positions at which two versions of a page differ, apart from those known to be faulty.
+pub simd fn FaultMap.new_differences(self, actual: [u8], expected: [u8]) -> List<Size> {
+  require expected.size == actual.size
+
+  var found = List<Size>()
+  whole_words = actual.size / 64
+  for index in 0..whole_words {
+    start = index * 64
+    differing = masks.bitmask_x64(k => actual[start + k] != expected[start + k])
+    push_positions(edit found, start, differing & ~@words[index])
+  }
+
+  for position in whole_words * 64..actual.size {
+    if actual[position] != expected[position] and not @has(position) { found.push(position) }
+  }
+
+  found
+}
+
+// Pushes `start + k` for each bit k that is set in `word`.
+inline fn push_positions(edit positions: List<Size>, start: Size, word: u64) {
+  var rest = word
+  while rest != 0 {
+    positions.push(start + masks.first_set_bit(rest))
+    rest = masks.clear_first_set_bit(rest)
+  }
+}
