@@ -1,0 +1,74 @@
+// A physical page, which verifies its writes and patches stuck cells while it has spares.
+
+import ./cells { Cell, CellArray, Endurance }
+import ./fault_map { FaultMap }
+
+// A pointer to a stuck cell, and the spare cell that stands in for it.
+type Patch { position: Size, mask: u8, spare: Cell }
+
+// A page is unique, so the compiler rejects any code that would put it in two places.
+pub unique type Page {
+  pub readonly number: Size,
+  // The bytes that have a stuck cell for which no spare was left.
+  pub readonly faults: FaultMap,
+  cells: CellArray,
+  // When a spare sticks too, a later patch of the same cell overrides it.
+  patches: List<Patch>,
+  unused_spares: Deque<Cell>,
+}
+
+// The spare cells are numbered after the `size * 8` cells that hold data.
+pub fn Page.new(
+  number: Size,
+  size: Size,
+  spare_cells: Size,
+  endurance_of: fn(Size) -> Endurance,
+) -> Page {
+  cells = CellArray.new(size, endurance_of)
+  spares = List.filled_by(spare_cells, spare => Cell.new(endurance_of(size * 8 + spare)))
+  Page { number, faults: FaultMap.new(size), cells, patches: [], unused_spares: Deque.of(spares) }
+}
+
+pub fn Page.spares_used(self) -> Size { @patches.size }
+
+// The page's bytes, with its patches applied. Those in `faults` may be wrong.
+pub fn Page.read(self) -> List<u8> {
+  var bytes = @cells.bytes
+  for patch in @patches {
+    edit byte = bytes[patch.position]
+    byte = (byte & ~patch.mask) | (patch.mask * u8(patch.spare.bit))
+  }
+
+  bytes
+}
+
+// Writes and verifies `contents`. Afterward, each byte either reads back right or is in `faults`.
+pub fn Page.write(edit self, contents: [u8]) {
+  @cells.write(contents)
+  for edit patch in @patches { patch.write(contents) }
+
+  // A new spare may be stuck as well, so repairs are verified in their turn. This ends, since each
+  // repair uses up a spare or a byte.
+  loop {
+    stored = @read()
+    wrong = @faults.new_differences(stored, contents)
+    if wrong.is_empty() { return }
+    for position in wrong { @repair(position, stored[position], contents) }
+  }
+}
+
+// Patches the lowest wrong bit of a byte, or marks the byte as faulty if no spare is left.
+fn Page.repair(edit self, position: Size, stored: u8, contents: [u8]) {
+  spare = @unused_spares.pop_front() else {
+    @faults.add(position)
+    return
+  }
+
+  wrong_bits = stored ^ contents[position]
+  var patch = Patch { position, mask: u8(1) << wrong_bits.trailing_zeros(), spare }
+  patch.write(contents)
+  @patches.push(patch)
+}
+
+// Gives the spare cell its bit of the page's contents.
+fn Patch.write(edit self, contents: [u8]) { @spare.write((contents[@position] & @mask) != 0) }
