@@ -1,0 +1,64 @@
+// The pages that hold no data, and the matching of damaged ones into pairs.
+
+import ./frame { Frame }
+import ./page { Page }
+
+pub type Pool {
+  pairs_pages: Bool,
+  // Frames are reused in the order that they were freed, which spreads the wear.
+  free: Deque<Frame>,
+  // Damaged pages with no partner, longest waiting first. They aren't written, so their faults
+  // don't change, and no two of them ever need to be compared again.
+  pub readonly unpaired: List<Page> = [],
+  // This includes the pairs that have left the pool to hold data.
+  pub readonly pair_count: Size = 0,
+}
+
+pub fn Pool.new(pairs_pages: Bool) -> Pool { Pool { pairs_pages, free: Deque() } }
+
+// A page without faults serves alone. A damaged one is paired with the first waiting page that it
+// fits, or else waits too.
+pub fn Pool.add(edit self, take page: Page) {
+  if page.faults.is_empty() {
+    @free.push_back(:single(page))
+  } else if @pairs_pages and @find_partner(page) is some(index) {
+    @free.push_back(:pair(@unpaired.remove(index), page))
+    @pair_count += 1
+  } else {
+    @unpaired.push(page)
+  }
+}
+
+fn Pool.find_partner(self, page: Page) -> Int? {
+  @unpaired.find_where(other => not other.faults.overlaps(page.faults))
+}
+
+// Takes back a frame. One that has worn out is split up, and its pages are matched afresh.
+pub fn Pool.release(edit self, take frame: Frame) {
+  if frame.is_sound() {
+    @free.push_back(frame)
+    return
+  }
+
+  match take frame {
+    :single(page) => @add(page)
+    :pair(primary, backup) => {
+      @pair_count -= 1
+      @add(primary)
+      @add(backup)
+    }
+  }
+}
+
+// Writes to one free frame after another, and hands over the first that holds the contents. Returns
+// none once only `reserve` frames are left.
+pub fn Pool.store(edit self, contents: [u8], reserve: Size) -> Frame? {
+  while @free.size > reserve {
+    var frame = @free.pop_front() else panic("there are more free frames than the reserve")
+    frame.write(contents)
+    if frame.is_sound() { return frame }
+    @release(frame)
+  }
+
+  none
+}
