@@ -3,8 +3,10 @@
 // A cell holds one bit, which starts as 0. Only a write that flips the bit wears it. Once its flips
 // are used up, the next one fails silently, and the cell is stuck for good at the value it had.
 
+pub const max_endurance = 1 << 56
+
 // How many times a cell can flip.
-pub type Endurance = Size
+pub type Endurance = Int where 0 <= it <= max_endurance
 
 // One cell by itself, as a spare is.
 pub type Cell { pub readonly bit: Bool, flips_left: Endurance }

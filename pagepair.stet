@@ -3,10 +3,13 @@
 
 pub module
 
-import ./cells { Endurance }
+import random
+import ./cells
 import ./frame { Frame }
 import ./page { Page }
 import ./pool { Pool }
+
+pub type Endurance = cells.Endurance
 
 // One physical page is always kept free to write to, so a device needs two to store anything.
 pub type PageCount = Size where it >= 2
@@ -18,6 +21,10 @@ pub data Config {
   spare_cells: Size = 6,       // for each page
   pairs_pages: Bool = true,    // If false, a page is lost at its first fault that can't be patched.
 }
+
+// How many flips the cells last, as a normal distribution. A cell that draws 0 or less can never
+// flip.
+pub data Wear { mean: Endurance, deviation: Endurance, seed: Int = 0 }
 
 pub type DeviceError =
   | no_such_page    // The logical page's number is out of range.
@@ -36,11 +43,32 @@ DeviceError is Shown {
   }
 }
 
+pub type Role = single | paired(partner: Size) | unpaired
+
+// The state of one physical page.
+pub data PageReport {
+  number: Size,
+  role: Role,
+  logical_page: Size?,  // the page that it serves, if any
+  spares_used: Size,
+  faulty_bytes: List<Size>,  // the positions that couldn't be patched, in ascending order
+}
+
 pub type Device {
   pub readonly config: Config,
   // The frame that holds each logical page, if that page is stored.
   frames: List<Frame?>,
   pool: Pool,
+}
+
+// Makes a device whose cells have random endurances. Each page draws from its own stream, so two
+// designs with the same `wear` get the same data cells, and can be compared fairly.
+pub fn Device.new(config: Config, wear: Wear) -> Device {
+  var streams = List.filled_by(config.physical_pages, page => random.stream(wear.seed, page))
+  Device.with_endurances(config, (page, _) => {
+    flips = F64(wear.mean) + F64(wear.deviation) * streams[page].normal()
+    flips.round().to_int_clamped(0, cells.max_endurance)
+  })
 }
 
 // Makes a device whose cells can each flip `endurance_of(physical_page, cell)` times. Cell n is bit
@@ -87,6 +115,38 @@ pub fn Device.write(edit self, page: Int, contents: [u8]) fails DeviceError {
 pub fn Device.discard(edit self, page: Int) fails DeviceError {
   @check_number(page)
   if @frames[page].take() is some(frame) { @pool.release(frame) }
+}
+
+// Reports on every physical page, in order of number.
+pub fn Device.inspect(self) -> List<PageReport> {
+  var reports = @pool.unpaired.map(page => report_page(page, :unpaired, none))
+  for frame in @pool.free { reports.append(report_frame(frame, none)) }
+  for logical_page, entry in @frames {
+    if entry is some(frame) { reports.append(report_frame(frame, logical_page)) }
+  }
+
+  reports.sort_by(report => report.number)
+  reports
+}
+
+fn report_frame(frame: Frame, logical_page: Size?) -> List<PageReport> {
+  match frame {
+    :single(page) => [report_page(page, :single, logical_page)]
+    :pair(primary, backup) => [
+      report_page(primary, :paired(backup.number), logical_page),
+      report_page(backup, :paired(primary.number), logical_page),
+    ]
+  }
+}
+
+fn report_page(page: Page, role: Role, logical_page: Size?) -> PageReport {
+  PageReport {
+    number: page.number,
+    role,
+    logical_page,
+    spares_used: page.spares_used(),
+    faulty_bytes: page.faults.positions(),
+  }
 }
 
 fn Device.check_number(self, page: Int) fails DeviceError {

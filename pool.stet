@@ -6,7 +6,7 @@ import ./page { Page }
 pub type Pool {
   pairs_pages: Bool,
   // Frames are reused in the order that they were freed, which spreads the wear.
-  free: Deque<Frame>,
+  pub readonly free: Deque<Frame>,
   // Damaged pages with no partner, longest waiting first. They aren't written, so their faults
   // don't change, and no two of them ever need to be compared again.
   pub readonly unpaired: List<Page> = [],

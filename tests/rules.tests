@@ -1,0 +1,115 @@
+// Wears devices out through the public calls, and checks each rule of NOTES.md after every step.
+
+import pagepair { Config, Device, PageReport, Wear }
+import random
+
+fn share_a_fault(a: PageReport, b: PageReport) -> Bool {
+  a.faulty_bytes.any(position => b.faulty_bytes.has(position))
+}
+
+fn expect_sound_pairing(pages: [PageReport], config: Config) {
+  expect pages.size == config.physical_pages
+  for number, page in pages {
+    expect page.number == number
+    expect page.faulty_bytes.is_empty() == (page.role is :single)
+    expect page.faulty_bytes.is_empty() or page.spares_used == config.spare_cells
+    if page.role is :paired(partner) {
+      expect config.pairs_pages and pages[partner].role == :paired(number)
+      expect pages[partner].logical_page == page.logical_page
+      expect not share_a_fault(page, pages[partner])
+    }
+
+    if page.role is :unpaired and config.pairs_pages {
+      expect pages.all(other => other.role is not :unpaired or share_a_fault(page, other))
+    }
+  }
+}
+
+fn expect_contents(device: Device, pages: [PageReport], written: Map<Int, List<u8>>) {
+  for logical_page in 0..device.logical_pages() {
+    expect device.read(logical_page) == written.get(logical_page)
+    roles = pages.filter(page => page.logical_page == logical_page).map(page => page.role)
+    if written.has(logical_page) {
+      expect roles is [:single] | [:paired(_), :paired(_)]
+    } else {
+      expect roles.is_empty()
+    }
+  }
+}
+
+fn free_frames(pages: [PageReport]) -> Int {
+  free = pages.filter(page => page.logical_page is none)
+  free.count(page => page.role is :single) + free.count(page => page.role is :paired(_)) / 2
+}
+
+// Writes and discards at random, and returns how many times a page got a partner after its first.
+fn exercise(config: Config, wear: Wear, steps: Size) -> Int {
+  var device = Device.new(config, wear), rng = random.new(wear.seed)
+  var written = Map<Int, List<u8>>(), partners = Map<Int, Int>(), rematches = 0
+  for _ in 0..steps {
+    logical_page = rng.below(device.logical_pages())
+    if rng.chance(0.15) {
+      device.discard(logical_page)
+      _ = written.swap_remove(logical_page)
+    } else {
+      contents = rng.bytes(config.page_size)
+      {
+        device.write(logical_page, contents)
+        written[logical_page] = contents
+      } catch error {
+        if written.has(logical_page) {
+          expect error == :no_replacement and free_frames(device.inspect()) == 0
+        } else {
+          expect error == :full and free_frames(device.inspect()) <= 1
+        }
+      }
+    }
+
+    pages = device.inspect()
+    expect_sound_pairing(pages, config)
+    expect_contents(device, pages, written)
+    for page in pages {
+      :paired(partner) = page.role else continue
+      if partners.get(page.number) is some(earlier) and earlier != partner { rematches += 1 }
+      partners[page.number] = partner
+    }
+  }
+
+  rematches
+}
+
+type FewPages = Int where 2 <= it <= 9
+type FewBytes = Int where 1 <= it <= 140
+type Few = Int where 0 <= it <= 12
+
+test "the rules hold on any small device" (
+  physical_pages: FewPages,
+  page_size: FewBytes,
+  spare_cells: Few,
+  pairs_pages: Bool,
+  mean: Few,
+  deviation: Few,
+  seed: Int,
+) {
+  config = Config { physical_pages, page_size, spare_cells, pairs_pages }
+  _ = exercise(config, Wear { mean, deviation, seed }, steps: 80)
+}
+
+test "the rules hold through a long life with many rematches" {
+  config = Config { physical_pages: 24, page_size: each(64, 200), spare_cells: each(0, 4) }
+  rematches = exercise(config, Wear { mean: 60, deviation: 15, seed: each(1, 2) }, steps: 2000)
+  expect rematches >= 20
+}
+
+test "designs with the same wear have the same weak cells" {
+  wear = Wear { mean: 10, deviation: 10, seed: 7 }
+  var small = Device.new(Config { physical_pages: 2, page_size: 64, spare_cells: 0 }, wear)
+  var large = Device.new(
+    Config { physical_pages: 5, page_size: 64, spare_cells: 0, pairs_pages: false },
+    wear,
+  )
+  expect small.write(0, [u8(0xff); 64]) fails :full
+  expect large.write(0, [u8(0xff); 64]) fails :full
+  expect small.inspect()[0].faulty_bytes == large.inspect()[0].faulty_bytes
+  expect large.inspect()[0].faulty_bytes != large.inspect()[1].faulty_bytes
+}
