@@ -54,11 +54,22 @@ pub data PageReport {
   faulty_bytes: List<Size>,  // the positions that couldn't be patched, in ascending order
 }
 
+// What the physical pages were doing after some number of acknowledged writes.
+pub data Census { writes: Size, single_pages: Size, pairs: Size, unpaired_pages: Size }
+
+pub fn Census.physical_pages(self) -> Int { @single_pages + 2 * @pairs + @unpaired_pages }
+
+// How many logical pages could be stored, with one frame left free for overwriting them.
+pub fn Census.capacity(self) -> Int { max(@single_pages + @pairs - 1, 0) }
+
 pub type Device {
   pub readonly config: Config,
   // The frame that holds each logical page, if that page is stored.
   frames: List<Frame?>,
   pool: Pool,
+  writes: Size = 0,
+  // The census at the start, and at each write that changed how the pages are used.
+  changes: List<Census>,
 }
 
 // Makes a device whose cells have random endurances. Each page draws from its own stream, so two
@@ -82,7 +93,8 @@ pub fn Device.with_endurances(config: Config, endurance_of: fn(Size, Size) -> En
   }
 
   frames: List<Frame?> = List.filled_by(config.physical_pages - 1, _ => none)
-  Device { config, frames, pool }
+  start = Census { writes: 0, single_pages: config.physical_pages, pairs: 0, unpaired_pages: 0 }
+  Device { config, frames, pool, changes: [start] }
 }
 
 // Logical pages are numbered from 0 to just below this. Wear limits how many of them can be stored
@@ -102,19 +114,59 @@ pub fn Device.write(edit self, page: Int, contents: [u8]) fails DeviceError {
 
   // Never write in place. That couldn't be undone, since more cells may stick while the old bytes
   // are put back. So a new page has to leave a frame free, or no page could be overwritten.
-  frame = if @frames[page] is none {
-    @pool.store(contents, reserve: 1) else fail :full
-  } else {
-    @pool.store(contents, reserve: 0) else fail :no_replacement
-  }
+  is_new = @frames[page] is none
+  stored = @pool.store(contents, reserve: if is_new { 1 } else { 0 })
+  @record_census()
+  frame = take stored else fail if is_new { :full } else { :no_replacement }
 
+  @writes += 1
   if replace(edit @frames[page], frame) is some(earlier) { @pool.release(earlier) }
 }
 
 // Forgets a logical page, if it's stored, so that its physical pages can serve others.
 pub fn Device.discard(edit self, page: Int) fails DeviceError {
   @check_number(page)
+  @forget(page)
+}
+
+fn Device.forget(edit self, page: Int) {
   if @frames[page].take() is some(frame) { @pool.release(frame) }
+}
+
+// Ages the device until it can't hold a single page. It overwrites the logical pages in turn with
+// random bytes, and gives up the last of them whenever a write is refused.
+pub fn Device.wear_out(edit self, seed: Int = 0) {
+  var rng = random.new(seed), pages_in_use = @frames.size, page = 0
+  while pages_in_use > 0 {
+    if page >= pages_in_use { page = 0 }
+    @write(page, rng.bytes(@config.page_size)) catch error {
+      if error is :no_such_page | :wrong_size { panic("only whole pages are written, in range") }
+      pages_in_use -= 1
+      @forget(pages_in_use)
+      continue
+    }
+
+    page += 1
+  }
+}
+
+pub fn Device.census(self) -> Census {
+  pairs = @pool.pair_count
+  unpaired_pages = @pool.unpaired.size
+  single_pages = @config.physical_pages - 2 * pairs - unpaired_pages
+  Census { writes: @writes, single_pages, pairs, unpaired_pages }
+}
+
+// The device's life so far: its first census, one for each change, and the present one.
+pub fn Device.history(self) -> List<Census> {
+  now = @census()
+  if @changes.last() == now { @changes } else { @changes + [now] }
+}
+
+fn Device.record_census(edit self) {
+  now = @census()
+  if @changes.last() is some(last) and Census { ..last, writes: now.writes } == now { return }
+  @changes.push(now)
 }
 
 // Reports on every physical page, in order of number.

@@ -37,6 +37,14 @@ fn expect_contents(device: Device, pages: [PageReport], written: Map<Int, List<u
   }
 }
 
+fn expect_census(device: Device, pages: [PageReport]) {
+  census = device.census()
+  expect census.single_pages == pages.count(page => page.role is :single)
+  expect census.pairs * 2 == pages.count(page => page.role is :paired(_))
+  expect census.unpaired_pages == pages.count(page => page.role is :unpaired)
+  expect device.history().last() == census
+}
+
 fn free_frames(pages: [PageReport]) -> Int {
   free = pages.filter(page => page.logical_page is none)
   free.count(page => page.role is :single) + free.count(page => page.role is :paired(_)) / 2
@@ -68,6 +76,7 @@ fn exercise(config: Config, wear: Wear, steps: Size) -> Int {
     pages = device.inspect()
     expect_sound_pairing(pages, config)
     expect_contents(device, pages, written)
+    expect_census(device, pages)
     for page in pages {
       :paired(partner) = page.role else continue
       if partners.get(page.number) is some(earlier) and earlier != partner { rematches += 1 }
