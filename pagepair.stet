@@ -11,9 +11,11 @@ import ./pool { Pool }
 
 pub type Endurance = cells.Endurance
 
+const max_size = 1 << 56  // the largest Size
+
 // One physical page is always kept free to write to, so a device needs two to store anything.
-pub type PageCount = Size where it >= 2
-pub type PageSize = Size where it >= 1
+pub type PageCount = Int where 2 <= it <= max_size
+pub type PageSize = Int where 1 <= it <= max_size
 
 pub data Config {
   physical_pages: PageCount,
