@@ -70,7 +70,8 @@ const legend_line_height = 20
 // From Okabe and Ito's palette, whose colors stay distinct to color-blind readers.
 const colors: List<Text> = ["#d55e00", "#009e73", "#0072b2", "#cc79a7", "#e69f00", "#56b4e9"]
 
-// A chart as a whole SVG file.
+// A chart as a whole SVG file. It's built as text, since a package that puts <svg> in Html can only
+// be added as trusted.
 pub fn svg(lives: [Series]) -> Text {
   longest = longest_life(lives)
   step = tick_step(longest)
@@ -81,25 +82,29 @@ pub fn svg(lives: [Series]) -> Text {
     y = plot_height + 66 + index * legend_line_height
     path = step_path(life.heights(end, plot_width, plot_height))
     parts.push("<path d='{path} M0 {y} h24' fill='none' stroke='{color}' stroke-width='2'/>\n")
-    parts.push("<text x='32' y='{y + 4}'>{life.label}</text>\n")
+    parts.push("<text x='32' y='{y + 4}'>{escaped(life.label)}</text>\n")
   }
 
   width = plot_width + 110
   height = plot_height + 110 + lives.size * legend_line_height
-  file: Html = """
+  """
     <svg xmlns='http://www.w3.org/2000/svg' viewBox='-60 -44 {width} {height}'
       font-family='sans-serif' font-size='13' role='img'>
     <title>{title}</title>
     <rect x='-60' y='-44' width='{width}' height='{height}' fill='white'/>
     <text y='-18' font-size='16'>{title}</text>
-    {parts}</svg>
-    """
+    {parts.join("")}</svg>
 
-  file.text() + "\n"
+    """
 }
 
-fn axes(end: Int, step: Int) -> List<Html> {
-  var parts = List<Html>()
+fn escaped(label: Str) -> Text {
+  html: Html = "{label}"
+  html.text()
+}
+
+fn axes(end: Int, step: Int) -> List<Text> {
+  var parts = List<Text>()
   for percent in 0..=100 by 25 {
     y = plot_height - plot_height * percent / 100
     parts.push("<path d='M0 {y} H{plot_width}' stroke='#ddd'/>\n")
