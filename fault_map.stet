@@ -12,18 +12,36 @@ pub fn FaultMap.has(self, position: Size) -> Bool {
   @words.get(position / 64) is some(word) and ((word >> (position % 64)) & 1) == 1
 }
 
-pub fn FaultMap.is_empty(self) -> Bool { @words.all(word => word == 0) }
+pub fn FaultMap.is_empty(self) -> Bool {
+  claim if result {
+    every position: Size { not @has(position) }
+  }
+
+  @words.all(word => word == 0)
+}
 
 pub fn FaultMap.add(edit self, position: Size) {
   @words[position / 64] |= u64(1) << (position % 64)
 }
 
+pub spec fn FaultMap.shares_a_position(self, other: FaultMap) -> Bool {
+  any position: Size { @has(position) and other.has(position) }
+}
+
 // Whether some position is faulty in both maps. Each step compares 64 positions.
 pub fn FaultMap.overlaps(self, other: FaultMap) -> Bool {
-  require other.words.size == @words.size
+  claim result == @shares_a_position(other)
 
-  for index, word in @words {
-    if (word & other.words[index]) != 0 { return true }
+  // A map has no faults past its end.
+  for index in 0..min(@words.size, other.words.size) {
+    invariant every position in 0..index * 64 { not (@has(position) and other.has(position)) }
+
+    common = @words[index] & other.words[index]
+    if common != 0 {
+      spec position = index * 64 + common.trailing_zeros()
+      prove @has(position) and other.has(position)
+      return true
+    }
   }
 
   false

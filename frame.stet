@@ -7,6 +7,10 @@ pub type Frame = single(Page) | pair(Page, Page)
 
 // Whether the frame can still hold a byte at every position.
 pub fn Frame.is_sound(self) -> Bool {
+  claim if self is :pair(primary, backup) {
+    result == not primary.faults.shares_a_position(backup.faults)
+  }
+
   match self {
     :single(page) => page.faults.is_empty()
     :pair(primary, backup) => not primary.faults.overlaps(backup.faults)

@@ -73,6 +73,9 @@ pub type Device {
   // The census at the start, and at each write that changed how the pages are used.
   changes: List<Census>,
 }
+  claim every entry in @frames {
+    if entry is some(frame) { frame.is_sound() }
+  }
 
 // Makes a device whose cells have random endurances. Each page draws from its own stream, so two
 // designs with the same `wear` get the same data cells, and can be compared fairly.

@@ -13,6 +13,14 @@ pub type Pool {
   // This includes the pairs that have left the pool to hold data.
   pub readonly pair_count: Size = 0,
 }
+  claim every frame in @free { frame.is_sound() }
+
+  // No two pages are left waiting that could serve as a pair.
+  claim if @pairs_pages {
+    every i in 0..@unpaired.size {
+      every j in 0..i { @unpaired[j].faults.shares_a_position(@unpaired[i].faults) }
+    }
+  }
 
 pub fn Pool.new(pairs_pages: Bool) -> Pool { Pool { pairs_pages, free: Deque() } }
 
@@ -53,6 +61,8 @@ pub fn Pool.release(edit self, take frame: Frame) {
 // Writes to one free frame after another, and hands over the first that holds the contents. Returns
 // none once only `reserve` frames are left.
 pub fn Pool.store(edit self, contents: [u8], reserve: Size) -> Frame? {
+  claim if result is some(frame) { frame.is_sound() } else { @free.size <= reserve }
+
   while @free.size > reserve {
     var frame = @free.pop_front() else panic("there are more free frames than the reserve")
     frame.write(contents)
