@@ -5,6 +5,8 @@ import masks
 pub type FaultMap { words: List<u64> }
 
 pub fn FaultMap.new(page_size: Size) -> FaultMap {
+  claim every position: Size { not result.has(position) }
+
   FaultMap { words: List.filled(page_size.ceil_div(64), u64(0)) }
 }
 
@@ -21,6 +23,8 @@ pub fn FaultMap.is_empty(self) -> Bool {
 }
 
 pub fn FaultMap.add(edit self, position: Size) {
+  claim every other: Size { @has(other) == (other == position or (old self).has(other)) }
+
   @words[position / 64] |= u64(1) << (position % 64)
 }
 
@@ -49,24 +53,44 @@ pub fn FaultMap.overlaps(self, other: FaultMap) -> Bool {
 
 // The faulty positions, in ascending order.
 pub fn FaultMap.positions(self) -> List<Size> {
+  claim every position: Size { result.has(position) == @has(position) }
+
   var found = List<Size>()
-  for index, word in @words { push_positions(edit found, index * 64, word) }
+  for index, word in @words {
+    invariant every position: Size {
+      found.has(position) == (position < index * 64 and @has(position))
+    }
+
+    push_positions(edit found, index * 64, word)
+  }
+
   found
 }
 
 // The positions at which two versions of a page differ, apart from those known to be faulty.
 pub simd fn FaultMap.new_differences(self, actual: [u8], expected: [u8]) -> List<Size> {
   require expected.size == actual.size
+  claim every position in 0..actual.size {
+    actual[position] == expected[position] or @has(position) or result.has(position)
+  }
 
   var found = List<Size>()
   whole_words = actual.size / 64
   for index in 0..whole_words {
+    invariant every position in 0..index * 64 {
+      actual[position] == expected[position] or @has(position) or found.has(position)
+    }
+
     start = index * 64
     differing = masks.bitmask_x64(k => actual[start + k] != expected[start + k])
     push_positions(edit found, start, differing & ~@words[index])
   }
 
   for position in whole_words * 64..actual.size {
+    invariant every done in 0..position {
+      actual[done] == expected[done] or @has(done) or found.has(done)
+    }
+
     if actual[position] != expected[position] and not @has(position) { found.push(position) }
   }
 
@@ -75,8 +99,24 @@ pub simd fn FaultMap.new_differences(self, actual: [u8], expected: [u8]) -> List
 
 // Pushes `start + k` for each bit k that is set in `word`.
 inline fn push_positions(edit positions: List<Size>, start: Size, word: u64) {
+  claim every position: Size {
+    positions.has(position)
+      == ((old positions).has(position)
+        or start <= position < start + 64 and has_bit(word, position - start))
+  }
+
   var rest = word
+  spec var from = 0
   while rest != 0 {
+    invariant 0 <= from <= 64
+    invariant every k in 0..64 { has_bit(rest, k) == (k >= from and has_bit(word, k)) }
+    invariant every position: Size {
+      positions.has(position)
+        == ((old positions).has(position)
+          or start <= position < start + from and has_bit(word, position - start))
+    }
+
+    spec from = masks.first_set_bit(rest) + 1
     positions.push(start + masks.first_set_bit(rest))
     rest = masks.clear_first_set_bit(rest)
   }

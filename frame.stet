@@ -17,7 +17,17 @@ pub fn Frame.is_sound(self) -> Bool {
   }
 }
 
+pub spec fn Frame.has_size(self, size: Int) -> Bool {
+  match self {
+    :single(page) => page.size() == size
+    :pair(primary, backup) => primary.size() == size and backup.size() == size
+  }
+}
+
 pub fn Frame.read(self) -> List<u8> {
+  require if self is :pair(primary, backup) { backup.size() == primary.size() }
+  claim never panics
+
   match self {
     :single(page) => page.read()
     :pair(primary, backup) => read_pair(primary, backup)
@@ -25,19 +35,53 @@ pub fn Frame.read(self) -> List<u8> {
 }
 
 fn read_pair(primary: Page, backup: Page) -> List<u8> {
+  require backup.size() == primary.size()
+  claim never panics
+  claim result.size == primary.size()
+  claim every position, byte in result {
+    byte
+      == if primary.faults.has(position) {
+        backup.read()[position]
+      } else {
+        primary.read()[position]
+      }
+  }
+
   var bytes = primary.read()
   backup_bytes = backup.read()
-  for position in primary.faults.positions() { bytes[position] = backup_bytes[position] }
+  faulty = primary.faults.positions()
+  spec primary_bytes = bytes
+  for done, position in faulty {
+    invariant every at, byte in bytes {
+      byte == if faulty[..done].has(at) { backup_bytes[at] } else { primary_bytes[at] }
+    }
+
+    bytes[position] = backup_bytes[position]
+  }
+
   bytes
 }
 
 // The frame holds `contents` afterward if it's still sound.
 pub fn Frame.write(edit self, contents: [u8]) {
+  claim @has_size(contents.size)
+  claim if @is_sound() { @read() == contents }
+
   match edit self {
     :single(page) => page.write(contents)
     :pair(primary, backup) => {
       primary.write(contents)
       backup.write(contents)
+      prove backup.size() == primary.size()
+      prove if not primary.faults.shares_a_position(backup.faults) {
+        every position in 0..contents.size {
+          read_pair(primary, backup)[position] == contents[position]
+        }
+      }
+
+      prove if not primary.faults.shares_a_position(backup.faults) {
+        read_pair(primary, backup) == contents
+      }
     }
   }
 }

@@ -16,6 +16,10 @@ pub unique type Page {
   patches: List<Patch>,
   unused_spares: Deque<Cell>,
 }
+  claim every patch in @patches { patch.position < @cells.bytes.size }
+  claim every position: Size {
+    if @faults.has(position) { position < @cells.bytes.size }
+  }
 
 // The spare cells are numbered after the `size * 8` cells that hold data.
 pub fn Page.new(
@@ -29,10 +33,15 @@ pub fn Page.new(
   Page { number, faults: FaultMap.new(size), cells, patches: [], unused_spares: Deque.of(spares) }
 }
 
+pub fn Page.size(self) -> Size { @cells.bytes.size }
+
 pub fn Page.spares_used(self) -> Size { @patches.size }
 
 // The page's bytes, with its patches applied. Those in `faults` may be wrong.
 pub fn Page.read(self) -> List<u8> {
+  claim never panics
+  claim result.size == @size()
+
   var bytes = @cells.bytes
   for patch in @patches {
     edit byte = bytes[patch.position]
@@ -44,6 +53,10 @@ pub fn Page.read(self) -> List<u8> {
 
 // Writes and verifies `contents`. Afterward, each byte either reads back right or is in `faults`.
 pub fn Page.write(edit self, contents: [u8]) {
+  require contents.size == @size()
+  claim @size() == contents.size
+  claim every position, byte in contents { @faults.has(position) or @read()[position] == byte }
+
   @cells.write(contents)
   for edit patch in @patches { patch.write(contents) }
 
@@ -59,6 +72,8 @@ pub fn Page.write(edit self, contents: [u8]) {
 
 // Patches the lowest wrong bit of a byte, or marks the byte as faulty if no spare is left.
 fn Page.repair(edit self, position: Size, stored: u8, contents: [u8]) {
+  require position < @size()
+
   spare = @unused_spares.pop_front() else {
     @faults.add(position)
     return

@@ -73,8 +73,9 @@ pub type Device {
   // The census at the start, and at each write that changed how the pages are used.
   changes: List<Census>,
 }
+  claim @pool.page_size == @config.page_size and @pool.pairs_pages == @config.pairs_pages
   claim every entry in @frames {
-    if entry is some(frame) { frame.is_sound() }
+    if entry is some(frame) { frame.is_sound() and frame.has_size(@pool.page_size) }
   }
 
 // Makes a device whose cells have random endurances. Each page draws from its own stream, so two
@@ -90,7 +91,7 @@ pub fn Device.new(config: Config, wear: Wear) -> Device {
 // Makes a device whose cells can each flip `endurance_of(physical_page, cell)` times. Cell n is bit
 // n % 8 of byte n / 8, and a page's spare cells are numbered after its last byte.
 pub fn Device.with_endurances(config: Config, endurance_of: fn(Size, Size) -> Endurance) -> Device {
-  var pool = Pool.new(config.pairs_pages)
+  var pool = Pool.new(config.page_size, config.pairs_pages)
   for number in 0..config.physical_pages {
     pool.add(
       Page.new(number, config.page_size, config.spare_cells, cell => endurance_of(number, cell))
@@ -108,12 +109,29 @@ pub fn Device.logical_pages(self) -> Size { @frames.size }
 
 // Returns what was last written to a logical page, or none if it isn't stored.
 pub fn Device.read(self, page: Int) -> List<u8>? fails DeviceError {
+  claim never panics
+  claim succeeds == (0 <= page < @logical_pages())
+
   @check_number(page)
   if @frames[page] is some(frame) { frame.read() } else { none }
 }
 
 // Stores a whole logical page. If this fails, every page reads as it did before.
 pub fn Device.write(edit self, page: Int, contents: [u8]) fails DeviceError {
+  claim if succeeds { @read(page) is some(bytes) and bytes == contents }
+
+  // A write is refused only for the reason that it gives.
+  claim (fails :no_such_page) == not 0 <= page < @logical_pages()
+  claim if fails :wrong_size { contents.size != @config.page_size }
+  claim if fails :full { @read(page) is none and @pool.free.size <= 1 }
+  claim if fails :no_replacement { @pool.free.is_empty() }
+
+  // No other page changes, and nor does this one if the write is refused.
+  claim @logical_pages() == (old self).logical_pages()
+  claim every other in 0..@logical_pages() {
+    if fails or other != page { @read(other) == (old self).read(other) }
+  }
+
   @check_number(page)
   if contents.size != @config.page_size { fail :wrong_size }
 
@@ -130,6 +148,13 @@ pub fn Device.write(edit self, page: Int, contents: [u8]) fails DeviceError {
 
 // Forgets a logical page, if it's stored, so that its physical pages can serve others.
 pub fn Device.discard(edit self, page: Int) fails DeviceError {
+  claim succeeds == (0 <= page < @logical_pages())
+  claim if succeeds { @read(page) is none }
+  claim @logical_pages() == (old self).logical_pages()
+  claim every other in 0..@logical_pages() {
+    other == page or @read(other) == (old self).read(other)
+  }
+
   @check_number(page)
   @forget(page)
 }

@@ -4,7 +4,8 @@ import ./frame { Frame }
 import ./page { Page }
 
 pub type Pool {
-  pairs_pages: Bool,
+  pub readonly page_size: Size,
+  pub readonly pairs_pages: Bool,
   // Frames are reused in the order that they were freed, which spreads the wear.
   pub readonly free: Deque<Frame>,
   // Damaged pages with no partner, longest waiting first. They aren't written, so their faults
@@ -13,7 +14,8 @@ pub type Pool {
   // This includes the pairs that have left the pool to hold data.
   pub readonly pair_count: Size = 0,
 }
-  claim every frame in @free { frame.is_sound() }
+  claim every frame in @free { frame.is_sound() and frame.has_size(@page_size) }
+  claim every page in @unpaired { page.size() == @page_size }
 
   // No two pages are left waiting that could serve as a pair.
   claim if @pairs_pages {
@@ -22,11 +24,15 @@ pub type Pool {
     }
   }
 
-pub fn Pool.new(pairs_pages: Bool) -> Pool { Pool { pairs_pages, free: Deque() } }
+pub fn Pool.new(page_size: Size, pairs_pages: Bool) -> Pool {
+  Pool { page_size, pairs_pages, free: Deque() }
+}
 
 // A page without faults serves alone. A damaged one is paired with the first waiting page that it
 // fits, or else waits too.
 pub fn Pool.add(edit self, take page: Page) {
+  require page.size() == @page_size
+
   if page.faults.is_empty() {
     @free.push_back(:single(page))
   } else if @pairs_pages and @find_partner(page) is some(index) {
@@ -43,6 +49,8 @@ fn Pool.find_partner(self, page: Page) -> Int? {
 
 // Takes back a frame. One that has worn out is split up, and its pages are matched afresh.
 pub fn Pool.release(edit self, take frame: Frame) {
+  proved require frame.has_size(@page_size)
+
   if frame.is_sound() {
     @free.push_back(frame)
     return
@@ -61,7 +69,12 @@ pub fn Pool.release(edit self, take frame: Frame) {
 // Writes to one free frame after another, and hands over the first that holds the contents. Returns
 // none once only `reserve` frames are left.
 pub fn Pool.store(edit self, contents: [u8], reserve: Size) -> Frame? {
-  claim if result is some(frame) { frame.is_sound() } else { @free.size <= reserve }
+  require contents.size == @page_size
+  claim if result is some(frame) {
+    frame.is_sound() and frame.has_size(@page_size) and frame.read() == contents
+  } else {
+    @free.size <= reserve
+  }
 
   while @free.size > reserve {
     var frame = @free.pop_front() else panic("there are more free frames than the reserve")

@@ -2,7 +2,7 @@ const ones: List<u8> = [0xff, 0xff, 0xff, 0xff]
 
 // Pages of four bytes with no spares. Each row gives the endurance of one page's bytes.
 fn pool_of(endurances: [[Size; 4]], pairs_pages: Bool = true) -> Pool {
-  var pool = Pool.new(pairs_pages)
+  var pool = Pool.new(4, pairs_pages)
   for number, row in endurances { pool.add(Page.new(number, 4, 0, cell => row[cell / 8])) }
   pool
 }
@@ -29,7 +29,7 @@ test "two pages with faults in different places serve as one" {
 }
 
 test "pages that share a faulty byte aren't paired, though its stuck bits differ" {
-  var pool = Pool.new(true)
+  var pool = Pool.new(4, true)
   for number in 0..2 {
     pool.add(Page.new(number, 4, 0, cell => if cell == number { 0 } else { 9 }))
   }
