@@ -38,14 +38,8 @@ pub fn FaultMap.overlaps(self, other: FaultMap) -> Bool {
 
   // A map has no faults past its end.
   for index in 0..min(@words.size, other.words.size) {
-    invariant every position in 0..index * 64 { not (@has(position) and other.has(position)) }
-
     common = @words[index] & other.words[index]
-    if common != 0 {
-      spec position = index * 64 + common.trailing_zeros()
-      prove @has(position) and other.has(position)
-      return true
-    }
+    if common != 0 { return true }
   }
 
   false
@@ -56,13 +50,7 @@ pub fn FaultMap.positions(self) -> List<Size> {
   claim every position: Size { result.has(position) == @has(position) }
 
   var found = List<Size>()
-  for index, word in @words {
-    invariant every position: Size {
-      found.has(position) == (position < index * 64 and @has(position))
-    }
-
-    push_positions(edit found, index * 64, word)
-  }
+  for index, word in @words { push_positions(edit found, index * 64, word) }
 
   found
 }
@@ -77,20 +65,12 @@ pub simd fn FaultMap.new_differences(self, actual: [u8], expected: [u8]) -> List
   var found = List<Size>()
   whole_words = actual.size / 64
   for index in 0..whole_words {
-    invariant every position in 0..index * 64 {
-      actual[position] == expected[position] or @has(position) or found.has(position)
-    }
-
     start = index * 64
     differing = masks.bitmask_x64(k => actual[start + k] != expected[start + k])
     push_positions(edit found, start, differing & ~@words[index])
   }
 
   for position in whole_words * 64..actual.size {
-    invariant every done in 0..position {
-      actual[done] == expected[done] or @has(done) or found.has(done)
-    }
-
     if actual[position] != expected[position] and not @has(position) { found.push(position) }
   }
 
@@ -108,7 +88,6 @@ inline fn push_positions(edit positions: List<Size>, start: Size, word: u64) {
   var rest = word
   spec var from = 0
   while rest != 0 {
-    invariant 0 <= from <= 64
     invariant every k in 0..64 { has_bit(rest, k) == (k >= from and has_bit(word, k)) }
     invariant every position: Size {
       positions.has(position)

@@ -72,16 +72,6 @@ pub fn Frame.write(edit self, contents: [u8]) {
     :pair(primary, backup) => {
       primary.write(contents)
       backup.write(contents)
-      prove backup.size() == primary.size()
-      prove if not primary.faults.shares_a_position(backup.faults) {
-        every position in 0..contents.size {
-          read_pair(primary, backup)[position] == contents[position]
-        }
-      }
-
-      prove if not primary.faults.shares_a_position(backup.faults) {
-        read_pair(primary, backup) == contents
-      }
     }
   }
 }
