@@ -17,3 +17,13 @@
 3. No physical page serves two logical pages.
 4. A write that can't be stored fails openly, and all that I stored earlier stays readable.
 5. An overwrite isn't refused while there is a free page, or two unpaired pages that fit together.
+
+## Other rules
+- A worn cell counts as faulty only once a write has tried to flip it. So capacity is what's known so
+  far, and one write can lower it by many pages.
+- A refused write can still wear, and damage, the free pages that it tried.
+- Stored pages can outnumber the capacity by one, after the last free frame is lost. They all stay
+  readable, and writes are refused until one is discarded.
+- Capacity can rise, when both pages of a split pair find partners.
+- A page is never retired for its number of faults. It waits for a partner for as long as it takes.
+- Cells don't fail when they're read or left alone.
