@@ -3,7 +3,6 @@
 pub module
 
 import csv
-import markup
 import ./pagepair { Census }
 
 // One device's `history()`, and its name in the legend.
@@ -70,8 +69,8 @@ const legend_line_height = 20
 // From Okabe and Ito's palette, whose colors stay distinct to color-blind readers.
 const colors: List<Text> = ["#d55e00", "#009e73", "#0072b2", "#cc79a7", "#e69f00", "#56b4e9"]
 
-// A chart as a whole SVG file. It's built as text, since a package that puts <svg> in Html can only
-// be added as trusted.
+// A chart as a whole SVG file. It's built as text, since Html would need a grant from every
+// program that adds this package.
 pub fn svg(lives: [Series]) -> Text {
   longest = longest_life(lives)
   step = tick_step(longest)
@@ -98,9 +97,9 @@ pub fn svg(lives: [Series]) -> Text {
     """
 }
 
+// Makes a label safe between tags, though not inside an attribute.
 fn escaped(label: Str) -> Text {
-  html: Html = "{label}"
-  html.text()
+  label.replace("&", "&amp;").replace("<", "&lt;").replace(">", "&gt;")
 }
 
 fn axes(end: Int, step: Int) -> List<Text> {
