@@ -58,7 +58,7 @@ fn main() {
 | `write(page, contents)` | Stores a whole logical page. It can fail with `:no_replacement`, `:full` (for a new page), `:no_such_page` or `:wrong_size`. |
 | `read(page)` | Returns the page, or none if it isn't stored. |
 | `discard(page)` | Forgets a page. This is how you make room after a refused write. |
-| `wear_out(seed)` | Overwrites the pages in turn with random bytes until no capacity is left. |
+| `wear_out(seed)` | Overwrites the pages in turn with random bytes until no capacity is left. At each refusal, it gives up the last page and tries again. |
 | `census()`, `history()` | Count single pages, pairs and unpaired pages, now or at each change. A census has a `capacity()`. |
 | `inspect()` | Lists each physical page's faults, spares, partner and logical page. |
 | `chart.text`, `chart.svg`, `chart.csv_table` | Show the histories of one or more devices. |

@@ -1,4 +1,5 @@
-import pagepair { Census, Config, Device, Wear }
+import pagepair { Census, Config, Device, PageReport, Wear }
+import random
 
 test "the history has each change of capacity, and ends at the present" {
   // Pages 2 and 3 each have one dead byte, in different places.
@@ -42,4 +43,57 @@ test "wearing out ends with no capacity and nothing stored" (
   expect device.census().capacity() == 0
   expect device.inspect().all(page => page.logical_page is none)
   expect device.history().map(census => census.writes).is_sorted()
+}
+
+fn small_device() -> Device {
+  Device.new(Config { physical_pages: 8, page_size: 32 }, Wear { mean: 30, deviation: 8 })
+}
+
+fn worn_out(seed: Int) -> List<PageReport> {
+  var device = small_device()
+  device.wear_out(seed)
+  device.inspect()
+}
+
+test "the workload's seed chooses its data, and so which cells stick" {
+  expect worn_out(1) == worn_out(1)
+  expect worn_out(1) != worn_out(2)
+}
+
+// The workload that README.md describes, made of public calls, one sweep at a time.
+fn wear_out_plainly(edit device: Device, seed: Int) {
+  var rng = random.new(seed), last_page = device.logical_pages() - 1
+  while last_page >= 0 {
+    for page in 0..device.logical_pages() {
+      while page <= last_page {
+        device.write(page, rng.bytes(device.config.page_size)) catch _ {
+          device.discard(last_page)
+          last_page -= 1
+          continue
+        }
+
+        break
+      }
+    }
+  }
+}
+
+test "wearing out writes every page in turn, and gives up the last at each refusal" (
+  physical_pages: FewPages,
+  stored_first: List<u8>,
+  seed: Int,
+) {
+  config = Config { physical_pages, page_size: 16, spare_cells: 1 }
+  wear = Wear { mean: 20, deviation: 6 }
+  var device = Device.new(config, wear), plain = Device.new(config, wear)
+  for page in 0..device.logical_pages() {
+    if not stored_first.has(u8(page)) { continue }
+    device.write(page, [u8(0); 16])
+    plain.write(page, [u8(0); 16])
+  }
+
+  device.wear_out(seed)
+  wear_out_plainly(edit plain, seed)
+  expect device.history() == plain.history()
+  expect device.inspect() == plain.inspect()
 }
