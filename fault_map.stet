@@ -15,9 +15,7 @@ pub fn FaultMap.has(self, position: Size) -> Bool {
 }
 
 pub fn FaultMap.is_empty(self) -> Bool {
-  claim if result {
-    every position: Size { not @has(position) }
-  }
+  claim result == every position: Size { not @has(position) }
 
   @words.all(word => word == 0)
 }

@@ -32,6 +32,17 @@ pub fn Pool.new(page_size: Size, pairs_pages: Bool) -> Pool {
 // fits, or else waits too.
 pub fn Pool.add(edit self, take page: Page) {
   require page.size() == @page_size
+  spec waiting = old @unpaired
+  spec added = old page
+  spec first_fit = waiting.find_where(other => not other.faults.shares_a_position(added.faults))
+  claim if added.faults.is_empty() {
+    identical(@free.items(), old @free.items() + [:single(added)]) and identical(@unpaired, waiting)
+  } else if @pairs_pages and first_fit is some(index) {
+    identical(@free.items(), old @free.items() + [:pair(waiting[index], added)])
+      and identical(@unpaired, waiting.without(index))
+  } else {
+    identical(@free, old @free) and identical(@unpaired, waiting + [added])
+  }
 
   if page.faults.is_empty() {
     @free.push_back(:single(page))

@@ -63,3 +63,13 @@ test "a reserved frame is left alone" {
   expect pool.store(ones, reserve: 1) is none
   expect pool.store(ones, reserve: 0) is not none
 }
+
+test "a damaged page takes the longest-waiting page that it fits" {
+  // Pages 0 to 3 clash at byte 0, so they wait. Pages 4 and 5 fit any of them but page 0.
+  var pool =
+    pool_of([[0, 0, 9, 9], [0, 9, 9, 9], [0, 9, 9, 9], [0, 9, 9, 9], [9, 0, 9, 9], [9, 0, 9, 9]])
+  first = pool.store(ones, 0) else panic("pages 1 and 4 fit")
+  second = pool.store(ones, 0) else panic("pages 2 and 5 fit")
+  expect numbers(first) == [1, 4] and numbers(second) == [2, 5]
+  expect pool.unpaired.map(page => page.number) == [0, 3]
+}
