@@ -1,0 +1,195 @@
+// Compares a device with a slow, plain model of README.md's "How it works". The rules alone would
+// let a device use its spares or choose its pages differently, which changes every lifetime.
+// The model shares no logic with the package.
+
+import pagepair { Census, Config, Device, PageReport }
+import random
+
+type PlainCell { bit: Bool = false, flips_left: Int }
+
+type PlainPage {
+  cells: List<PlainCell>,  // A spare simply takes the place of the cell that it patches.
+  spares: List<PlainCell>,
+  faults: List<Size> = [],
+}
+
+// A frame is the numbers of its one or two pages.
+type Model {
+  config: Config,
+  pages: List<PlainPage>,
+  free: List<List<Size>>,
+  waiting: List<Size> = [],
+  stored: Map<Size, List<Size>> = Map(),
+}
+
+fn bit_of(contents: [u8], cell: Int) -> Bool { ((contents[cell / 8] >> (cell % 8)) & 1) == 1 }
+
+// Tries to store a byte, and returns the first of its cells that's stuck at the wrong bit.
+fn PlainPage.write_byte(edit self, contents: [u8], position: Int) -> Int? {
+  var first_wrong: Int? = none
+  for number in reverse position * 8..position * 8 + 8 {
+    edit cell = @cells[number]
+    if cell.bit == bit_of(contents, number) { continue }
+    if cell.flips_left == 0 {
+      first_wrong = number
+    } else {
+      cell = PlainCell { bit: not cell.bit, flips_left: cell.flips_left - 1 }
+    }
+  }
+
+  first_wrong
+}
+
+// Each round gives one spare to each byte that is still wrong, and the next round tries it.
+fn PlainPage.write(edit self, contents: [u8]) {
+  rounds = @spares.size + 1
+  for _ in 0..rounds {
+    for position in 0..contents.size {
+      wrong = @write_byte(contents, position) else continue
+      if @spares.is_empty() {
+        @faults.push_unique(position)
+      } else {
+        @cells[wrong] = @spares.remove(0)
+      }
+    }
+  }
+}
+
+fn Model.new(config: Config, endurances: [List<Int>]) -> Model {
+  bits = config.page_size * 8
+  pages = endurances.map(page => {
+    cells = page.map(flips_left => PlainCell { flips_left })
+    PlainPage { cells: cells[..bits], spares: cells[bits..] }
+  })
+
+  free: List<List<Size>> = List.filled_by(pages.size, number => [number])
+  Model { config, pages, free }
+}
+
+fn Model.works(self, frame: [Size]) -> Bool {
+  every position in 0..@config.page_size {
+    frame.any(page => not @pages[page].faults.has(position))
+  }
+}
+
+fn Model.rematch(edit self, page: Size) {
+  if @config.pairs_pages and @waiting.find_where(other => @works([other, page])) is some(index) {
+    @free.push([@waiting.remove(index), page])
+  } else {
+    @waiting.push(page)
+  }
+}
+
+fn Model.discard(edit self, logical_page: Size) {
+  if @stored.swap_remove(logical_page) is some(frame) { @free.push(frame) }
+}
+
+// Returns whether the write was acknowledged.
+fn Model.write(edit self, logical_page: Size, contents: [u8]) -> Bool {
+  while @free.size >= if @stored.has(logical_page) { 1 } else { 2 } {
+    frame = @free.remove(0)
+    for page in frame { @pages[page].write(contents) }
+    if @works(frame) {
+      @discard(logical_page)
+      @stored[logical_page] = frame
+      return true
+    }
+
+    for page in frame { @rematch(page) }
+  }
+
+  false
+}
+
+fn Model.census(self, writes: Size) -> Census {
+  frames = @free + @stored.values()
+  Census {
+    writes,
+    single_pages: frames.count(frame => frame.size == 1),
+    pairs: frames.count(frame => frame.size == 2),
+    unpaired_pages: @waiting.size,
+  }
+}
+
+fn Model.report(self, number: Size) -> PageReport {
+  frames = @free + @stored.values()
+  entries = @stored.entry_list()
+  PageReport {
+    number,
+    role: match frames.first_where(frame => frame.has(number)) {
+      none => :unpaired
+      some([a, b]) => :paired(if a == number { b } else { a })
+      some(_) => :single
+    },
+    logical_page: entries.first_where(entry => entry.value.has(number))?.key,
+    spares_used: @config.spare_cells - @pages[number].spares.size,
+    faulty_bytes: @pages[number].faults.sorted(),
+  }
+}
+
+// Takes the same random steps on a device and on the model, and returns the device's history.
+fn compare(config: Config, mean: Int, seed: Int, steps: Size) -> List<Census> {
+  var rng = random.new(seed)
+  endurances = List.filled_by(config.physical_pages, _ => {
+    List.filled_by(
+      config.page_size * 8 + config.spare_cells,
+      _ => rng.between(0, mean) + rng.between(0, mean),
+    )
+  })
+
+  var device = Device.with_endurances(config, (page, cell) => endurances[page][cell])
+  var model = Model.new(config, endurances), writes = 0
+  var changes: List<Census> = [model.census(0)]
+  for _ in 0..steps {
+    page = rng.below(config.physical_pages - 1)
+    if rng.chance(0.2) {
+      device.discard(page)
+      model.discard(page)
+    } else {
+      contents = rng.bytes(config.page_size)
+      before = model.census(writes)
+      is_acknowledged = model.write(page, contents)
+      if model.census(writes) != before { changes.push(model.census(writes)) }
+      if is_acknowledged {
+        expect device.write(page, contents) succeeds
+        writes += 1
+      } else {
+        expect device.write(page, contents) fails :full | :no_replacement
+      }
+    }
+
+    now = model.census(writes)
+    expect device.census() == now
+    expect device.history() == if changes.last() == now { changes } else { changes + [now] }
+    expect device.inspect() == List.filled_by(config.physical_pages, number => model.report(number))
+  }
+
+  device.history()
+}
+
+type FewPages = Int where 2 <= it <= 9
+type FewBytes = Int where 1 <= it <= 12
+type FewSpares = Int where 0 <= it <= 5
+
+test "any small device agrees with the model" (
+  physical_pages: FewPages,
+  page_size: FewBytes,
+  spare_cells: FewSpares,
+  pairs_pages: Bool,
+  mean: u8,
+  seed: Int,
+) {
+  _ = compare(
+    Config { physical_pages, page_size, spare_cells, pairs_pages },
+    mean % 32,
+    seed,
+    steps: 60,
+  )
+}
+
+test "a device agrees with the model until its pairs have worn out too" {
+  config = Config { physical_pages: 16, page_size: 70, spare_cells: each(0, 3) }
+  history = compare(config, mean: 60, seed: each(1, 2), steps: 1500)
+  expect history.any(census => census.pairs >= 6)
+  expect history.last() is some(last) and last.capacity() == 0
+}
