@@ -44,3 +44,38 @@ test "any series can be drawn, even an empty or unsorted one" (lives: List<Serie
   expect svg(lives).ends_with("</svg>\n")
   expect text(lives).starts_with(title)
 }
+
+// A life of 1,100 writes, which doesn't end on a tick.
+fn longer_life() -> Series {
+  history: List<Census> = [
+    Census { writes: 0, single_pages: 2, pairs: 0, unpaired_pages: 0 },
+    Census { writes: 1100, single_pages: 0, pairs: 1, unpaired_pages: 0 },
+  ]
+
+  Series { label: "longer", history }
+}
+
+test "series share the longest one's scale in the text chart, and each has its own mark" {
+  lines = text([longer_life(), life("shorter")]).lines()
+  expect lines[2] == " 90% |{"+".repeat(28)}"
+  expect lines[6] == " 50% |{".".repeat(60)}"
+  expect lines[11] == "  0% |{" ".repeat(55)}+    ."
+  expect lines[13].ends_with(" 1,100 acknowledged writes")
+  expect lines[14..] == ["      . longer", "      + shorter"]
+}
+
+test "the SVG's lines are drawn to the scale of its axes, and each has its own color" {
+  file = svg([longer_life(), life("shorter")])
+  for (y, label) in [(4, "100%"), (164, "50%"), (324, "0%")] {
+    expect file.contains("<text x='-8' y='{y}' text-anchor='end'>{label}<")
+  }
+
+  for (x, label) in [(0, "0"), (320, "600"), (640, "1,200")] {
+    expect file.contains("<text x='{x}' y='340' text-anchor='middle'>{label}<")
+  }
+
+  // 500, 1,000 and 1,100 writes fall at 266.7, 533.3 and 586.7. Each line ends with its legend.
+  expect file.contains("M0 160 H587 V320 H587 M0 386 h24' fill='none' stroke='#d55e00'")
+  expect file.contains("M0 32 H267 V192 H534 V320 H534 M0 406 h24' fill='none' stroke='#009e73'")
+  expect file.contains("y='390'>longer<") and file.contains("y='410'>shorter<")
+}
