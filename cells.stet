@@ -24,6 +24,8 @@ pub fn Cell.write(edit self, bit: Bool) {
 // The counts of flips left are bit-sliced: planes[k] holds bit k of every cell's count, laid out as
 // `bytes` is. So one vector instruction works on hundreds of counts.
 pub type CellArray { pub readonly bytes: List<u8>, stuck: List<u8>, planes: List<List<u8>> }
+  claim @stuck.size == @bytes.size
+  claim every plane in @planes { plane.size == @bytes.size }
 
 // Makes eight cells for each byte, and asks for their endurances in order.
 pub fn CellArray.new(byte_count: Size, endurance_of: fn(Size) -> Endurance) -> CellArray {

@@ -4,7 +4,11 @@ import masks
 
 pub type FaultMap { words: List<u64> }
 
+// Whether the map has a bit for each byte of a page of this size.
+pub spec fn FaultMap.covers(self, page_size: Int) -> Bool { page_size <= @words.size * 64 }
+
 pub fn FaultMap.new(page_size: Size) -> FaultMap {
+  claim result.covers(page_size)
   claim every position: Size { not result.has(position) }
 
   FaultMap { words: List.filled(page_size.ceil_div(64), u64(0)) }
@@ -21,6 +25,8 @@ pub fn FaultMap.is_empty(self) -> Bool {
 }
 
 pub fn FaultMap.add(edit self, position: Size) {
+  proved require @covers(position + 1)
+  claim never panics
   claim every other: Size { @has(other) == (other == position or (old self).has(other)) }
 
   @words[position / 64] |= u64(1) << (position % 64)
@@ -56,8 +62,11 @@ pub fn FaultMap.positions(self) -> List<Size> {
 // The positions at which two versions of a page differ, apart from those known to be faulty.
 pub simd fn FaultMap.new_differences(self, actual: [u8], expected: [u8]) -> List<Size> {
   require expected.size == actual.size
-  claim every position in 0..actual.size {
-    actual[position] == expected[position] or @has(position) or result.has(position)
+  proved require @covers(actual.size)
+  claim never panics
+  claim every position: Size {
+    result.has(position)
+      == (position < actual.size and actual[position] != expected[position] and not @has(position))
   }
 
   var found = List<Size>()
@@ -77,6 +86,7 @@ pub simd fn FaultMap.new_differences(self, actual: [u8], expected: [u8]) -> List
 
 // Pushes `start + k` for each bit k that is set in `word`.
 inline fn push_positions(edit positions: List<Size>, start: Size, word: u64) {
+  claim terminates
   claim every position: Size {
     positions.has(position)
       == ((old positions).has(position)
@@ -86,6 +96,7 @@ inline fn push_positions(edit positions: List<Size>, start: Size, word: u64) {
   var rest = word
   spec var from = 0
   while rest != 0 {
+    decreases 64 - from
     invariant every k in 0..64 { has_bit(rest, k) == (k >= from and has_bit(word, k)) }
     invariant every position: Size {
       positions.has(position)

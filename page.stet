@@ -16,6 +16,7 @@ pub unique type Page {
   patches: List<Patch>,
   unused_spares: Deque<Cell>,
 }
+  claim @faults.covers(@cells.bytes.size)
   claim every patch in @patches { patch.position < @cells.bytes.size }
   claim every position: Size {
     if @faults.has(position) { position < @cells.bytes.size }
@@ -54,6 +55,8 @@ pub fn Page.read(self) -> List<u8> {
 // Writes and verifies `contents`. Afterward, each byte either reads back right or is in `faults`.
 pub fn Page.write(edit self, contents: [u8]) {
   require contents.size == @size()
+  claim never panics
+  claim terminates
   claim @size() == contents.size
   claim every position, byte in contents { @faults.has(position) or @read()[position] == byte }
 
@@ -63,19 +66,44 @@ pub fn Page.write(edit self, contents: [u8]) {
   // A new spare may be stuck as well, so repairs are verified in their turn. This ends, since each
   // repair uses up a spare or a byte.
   loop {
+    decreases @repairs_left()
+
     stored = @read()
     wrong = @faults.new_differences(stored, contents)
     if wrong.is_empty() { return }
-    for position in wrong { @repair(position, stored[position], contents) }
+    spec before = self
+    for done, position in wrong {
+      invariant if done == 0 {
+        identical(self, before)
+      } else {
+        @repairs_left() < before.repairs_left()
+      }
+
+      @repair(position, stored[position], contents)
+    }
   }
+}
+
+spec fn Page.repairs_left(self) -> Int {
+  @unused_spares.size + range_list(0, @size()).count(position => not @faults.has(position))
 }
 
 // Patches the lowest wrong bit of a byte, or marks the byte as faulty if no spare is left.
 fn Page.repair(edit self, position: Size, stored: u8, contents: [u8]) {
   require position < @size()
+  proved require contents.size == @size() and stored != contents[position]
+  claim never panics
+  claim @repairs_left() <= (old self).repairs_left()
+  claim (old @faults).has(position) or @repairs_left() < (old self).repairs_left()
 
   spare = @unused_spares.pop_front() else {
     @faults.add(position)
+    proof count_differs_at(
+      range_list(0, @size()),
+      position,
+      at => not @faults.has(at),
+      at => not (old @faults).has(at),
+    )
     return
   }
 
@@ -86,4 +114,9 @@ fn Page.repair(edit self, position: Size, stored: u8, contents: [u8]) {
 }
 
 // Gives the spare cell its bit of the page's contents.
-fn Patch.write(edit self, contents: [u8]) { @spare.write((contents[@position] & @mask) != 0) }
+fn Patch.write(edit self, contents: [u8]) {
+  proved require @position < contents.size
+  claim never panics
+
+  @spare.write((contents[@position] & @mask) != 0)
+}
