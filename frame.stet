@@ -24,6 +24,20 @@ pub spec fn Frame.has_size(self, size: Int) -> Bool {
   }
 }
 
+pub spec fn Frame.is_pair(self) -> Bool { self is :pair(_, _) }
+
+pub spec fn Frame.page_count(self) -> Int {
+  if @is_pair() { 2 } else { 1 }
+}
+
+// How many of the frame's pages have this number.
+pub spec fn Frame.count_of(self, number: Int) -> Int {
+  match self {
+    :single(page) => Int(page.number == number)
+    :pair(primary, backup) => Int(primary.number == number) + Int(backup.number == number)
+  }
+}
+
 pub fn Frame.read(self) -> List<u8> {
   require if self is :pair(primary, backup) { backup.size() == primary.size() }
   claim never panics
@@ -66,6 +80,8 @@ fn read_pair(primary: Page, backup: Page) -> List<u8> {
 pub fn Frame.write(edit self, contents: [u8]) {
   claim @has_size(contents.size)
   claim if @is_sound() { @read() == contents }
+  claim @is_pair() == (old self).is_pair()
+  claim every number: Size { @count_of(number) == (old self).count_of(number) }
 
   match edit self {
     :single(page) => page.write(contents)

@@ -57,7 +57,7 @@ pub fn Page.write(edit self, contents: [u8]) {
   require contents.size == @size()
   claim never panics
   claim terminates
-  claim @size() == contents.size
+  claim @number == old @number and @size() == contents.size
   claim every position, byte in contents { @faults.has(position) or @read()[position] == byte }
 
   @cells.write(contents)

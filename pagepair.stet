@@ -78,6 +78,26 @@ pub type Device {
     if entry is some(frame) { frame.is_sound() and frame.has_size(@pool.page_size) }
   }
 
+  // Each physical page is in exactly one place, and there are no other pages.
+  claim every number: Size { @count_of(number) == Int(number < @config.physical_pages) }
+
+  // The two facts that let `census` answer without counting.
+  claim @pool.pair_count == @pairs()
+  claim @single_pages() + 2 * @pairs() + @pool.unpaired.size == @config.physical_pages
+
+// How many pages have this number, whether they hold data, are free or wait for a partner.
+spec fn Device.count_of(self, number: Int) -> Int {
+  @pool.count_of(number) + @frames.sum(entry => entry?.count_of(number) else 0)
+}
+
+spec fn Device.single_pages(self) -> Int {
+  @pool.free.size - @pool.free_pairs() + @frames.count(entry => entry is some(:single(_)))
+}
+
+spec fn Device.pairs(self) -> Int {
+  @pool.free_pairs() + @frames.count(entry => entry is some(:pair(_, _)))
+}
+
 // Makes a device whose cells have random endurances. Each page draws from its own stream, so two
 // designs with the same `wear` get the same data cells, and can be compared fairly.
 pub fn Device.new(config: Config, wear: Wear) -> Device {
@@ -93,6 +113,9 @@ pub fn Device.new(config: Config, wear: Wear) -> Device {
 pub fn Device.with_endurances(config: Config, endurance_of: fn(Size, Size) -> Endurance) -> Device {
   var pool = Pool.new(config.page_size, config.pairs_pages)
   for number in 0..config.physical_pages {
+    invariant pool.page_count() == number and pool.lent_pairs() == 0
+    invariant every other: Size { pool.count_of(other) == Int(other < number) }
+
     pool.add(
       Page.new(number, config.page_size, config.spare_cells, cell => endurance_of(number, cell))
     )
@@ -138,12 +161,14 @@ pub fn Device.write(edit self, page: Int, contents: [u8]) fails DeviceError {
   // Never write in place. That couldn't be undone, since more cells may stick while the old bytes
   // are put back. So a new page has to leave a frame free, or no page could be overwritten.
   is_new = @frames[page] is none
-  stored = @pool.store(contents, reserve: if is_new { 1 } else { 0 })
-  @record_census()
-  frame = take stored else fail if is_new { :full } else { :no_replacement }
+  frame = @pool.store(contents, reserve: if is_new { 1 } else { 0 }) else {
+    @record_census()
+    fail if is_new { :full } else { :no_replacement }
+  }
 
-  @writes += 1
   if replace(edit @frames[page], frame) is some(earlier) { @pool.release(earlier) }
+  @record_census()
+  @writes += 1
 }
 
 // Forgets a logical page, if it's stored, so that its physical pages can serve others.
@@ -181,6 +206,11 @@ pub fn Device.wear_out(edit self, seed: Int = 0) {
 }
 
 pub fn Device.census(self) -> Census {
+  claim never panics
+  claim result.single_pages == @single_pages() and result.pairs == @pairs()
+  claim result.unpaired_pages == @pool.unpaired.size and result.writes == @writes
+  claim result.physical_pages() == @config.physical_pages
+
   pairs = @pool.pair_count
   unpaired_pages = @pool.unpaired.size
   single_pages = @config.physical_pages - 2 * pairs - unpaired_pages

@@ -24,6 +24,19 @@ pub type Pool {
     }
   }
 
+pub spec fn Pool.free_pairs(self) -> Int { @free.items().count(frame => frame.is_pair()) }
+
+// The pairs that `store` has handed over, and that haven't been released.
+pub spec fn Pool.lent_pairs(self) -> Int { @pair_count - @free_pairs() }
+
+pub spec fn Pool.page_count(self) -> Int { @free.size + @free_pairs() + @unpaired.size }
+
+// How many of the pool's pages have this number.
+pub spec fn Pool.count_of(self, number: Int) -> Int {
+  @free.items().sum(frame => frame.count_of(number))
+    + @unpaired.count(page => page.number == number)
+}
+
 pub fn Pool.new(page_size: Size, pairs_pages: Bool) -> Pool {
   Pool { page_size, pairs_pages, free: Deque() }
 }
@@ -44,6 +57,12 @@ pub fn Pool.add(edit self, take page: Page) {
     identical(@free, old @free) and identical(@unpaired, waiting + [added])
   }
 
+  claim @page_count() == (old self).page_count() + 1
+  claim @lent_pairs() == (old self).lent_pairs()
+  claim every number: Size {
+    @count_of(number) == (old self).count_of(number) + Int(added.number == number)
+  }
+
   if page.faults.is_empty() {
     @free.push_back(:single(page))
   } else if @pairs_pages and @find_partner(page) is some(index) {
@@ -61,6 +80,11 @@ fn Pool.find_partner(self, page: Page) -> Int? {
 // Takes back a frame. One that has worn out is split up, and its pages are matched afresh.
 pub fn Pool.release(edit self, take frame: Frame) {
   proved require frame.has_size(@page_size)
+  claim @page_count() == (old self).page_count() + (old frame).page_count()
+  claim @lent_pairs() == (old self).lent_pairs() - Int((old frame).is_pair())
+  claim every number: Size {
+    @count_of(number) == (old self).count_of(number) + (old frame).count_of(number)
+  }
 
   if frame.is_sound() {
     @free.push_back(frame)
@@ -87,7 +111,17 @@ pub fn Pool.store(edit self, contents: [u8], reserve: Size) -> Frame? {
     @free.size <= reserve
   }
 
+  // No page leaves the pool, but those that are handed over.
+  claim @page_count() + (result?.page_count() else 0) == (old self).page_count()
+  claim @lent_pairs() == (old self).lent_pairs() + Int(result is some(:pair(_, _)))
+  claim every number: Size {
+    @count_of(number) + (result?.count_of(number) else 0) == (old self).count_of(number)
+  }
+
   while @free.size > reserve {
+    invariant @page_count() == (old self).page_count() and @lent_pairs() == (old self).lent_pairs()
+    invariant every number: Size { @count_of(number) == (old self).count_of(number) }
+
     var frame = @free.pop_front() else panic("there are more free frames than the reserve")
     frame.write(contents)
     if frame.is_sound() { return frame }
