@@ -38,6 +38,13 @@ pub spec fn Frame.count_of(self, number: Int) -> Int {
   }
 }
 
+pub spec fn Frame.repairs_left(self) -> Int {
+  match self {
+    :single(page) => page.repairs_left()
+    :pair(primary, backup) => primary.repairs_left() + backup.repairs_left()
+  }
+}
+
 pub fn Frame.read(self) -> List<u8> {
   require if self is :pair(primary, backup) { backup.size() == primary.size() }
   claim never panics
@@ -82,6 +89,7 @@ pub fn Frame.write(edit self, contents: [u8]) {
   claim if @is_sound() { @read() == contents }
   claim @is_pair() == (old self).is_pair()
   claim every number: Size { @count_of(number) == (old self).count_of(number) }
+  claim if (old self).is_sound() and not @is_sound() { @repairs_left() < (old self).repairs_left() }
 
   match edit self {
     :single(page) => page.write(contents)

@@ -59,6 +59,8 @@ pub fn Page.write(edit self, contents: [u8]) {
   claim terminates
   claim @number == old @number and @size() == contents.size
   claim every position, byte in contents { @faults.has(position) or @read()[position] == byte }
+  claim @repairs_left() <= (old self).repairs_left()
+  claim identical(@faults, old @faults) or @repairs_left() < (old self).repairs_left()
 
   @cells.write(contents)
   for edit patch in @patches { patch.write(contents) }
@@ -84,7 +86,10 @@ pub fn Page.write(edit self, contents: [u8]) {
   }
 }
 
-spec fn Page.repairs_left(self) -> Int {
+// The spares and the sound bytes that are left. Each repair uses one up, which is why writes end.
+pub spec fn Page.repairs_left(self) -> Int {
+  claim result >= 0
+
   @unused_spares.size + range_list(0, @size()).count(position => not @faults.has(position))
 }
 

@@ -132,6 +132,7 @@ pub fn Device.logical_pages(self) -> Size { @frames.size }
 
 // Returns what was last written to a logical page, or none if it isn't stored.
 pub fn Device.read(self, page: Int) -> List<u8>? fails DeviceError {
+  claim terminates
   claim never panics
   claim succeeds == (0 <= page < @logical_pages())
 
@@ -141,6 +142,8 @@ pub fn Device.read(self, page: Int) -> List<u8>? fails DeviceError {
 
 // Stores a whole logical page. If this fails, every page reads as it did before.
 pub fn Device.write(edit self, page: Int, contents: [u8]) fails DeviceError {
+  claim terminates
+  claim never panics except [too_many_writes]
   claim if succeeds { @read(page) is some(bytes) and bytes == contents }
 
   // A write is refused only for the reason that it gives.
@@ -168,11 +171,15 @@ pub fn Device.write(edit self, page: Int, contents: [u8]) fails DeviceError {
 
   if replace(edit @frames[page], frame) is some(earlier) { @pool.release(earlier) }
   @record_census()
-  @writes += 1
+  @writes = Size.of(@writes + 1) else too_many_writes()
 }
+
+fn too_many_writes() -> never { panic("the device can't count more than 2^56 writes") }
 
 // Forgets a logical page, if it's stored, so that its physical pages can serve others.
 pub fn Device.discard(edit self, page: Int) fails DeviceError {
+  claim terminates
+  claim never panics
   claim succeeds == (0 <= page < @logical_pages())
   claim if succeeds { @read(page) is none }
   claim @logical_pages() == (old self).logical_pages()

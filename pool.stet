@@ -16,6 +16,7 @@ pub type Pool {
 }
   claim every frame in @free { frame.is_sound() and frame.has_size(@page_size) }
   claim every page in @unpaired { page.size() == @page_size }
+  claim @lent_pairs() >= 0
 
   // No two pages are left waiting that could serve as a pair.
   claim if @pairs_pages {
@@ -31,10 +32,19 @@ pub spec fn Pool.lent_pairs(self) -> Int { @pair_count - @free_pairs() }
 
 pub spec fn Pool.page_count(self) -> Int { @free.size + @free_pairs() + @unpaired.size }
 
+// Whether `pair_count` would still fit in a Size with this many more pages, however they're paired.
+pub spec fn Pool.can_count(self, more_pages: Int) -> Bool {
+  2 * @lent_pairs() + @page_count() + more_pages <= 1 << 57
+}
+
 // How many of the pool's pages have this number.
 pub spec fn Pool.count_of(self, number: Int) -> Int {
   @free.items().sum(frame => frame.count_of(number))
     + @unpaired.count(page => page.number == number)
+}
+
+spec fn Pool.repairs_left(self) -> Int {
+  @free.items().sum(frame => frame.repairs_left()) + @unpaired.sum(page => page.repairs_left())
 }
 
 pub fn Pool.new(page_size: Size, pairs_pages: Bool) -> Pool {
@@ -45,6 +55,9 @@ pub fn Pool.new(page_size: Size, pairs_pages: Bool) -> Pool {
 // fits, or else waits too.
 pub fn Pool.add(edit self, take page: Page) {
   require page.size() == @page_size
+  proved require @can_count(1)
+  claim never panics
+
   spec waiting = old @unpaired
   spec added = old page
   spec first_fit = waiting.find_where(other => not other.faults.shares_a_position(added.faults))
@@ -58,6 +71,7 @@ pub fn Pool.add(edit self, take page: Page) {
   }
 
   claim @page_count() == (old self).page_count() + 1
+  claim @repairs_left() == (old self).repairs_left() + added.repairs_left()
   claim @lent_pairs() == (old self).lent_pairs()
   claim every number: Size {
     @count_of(number) == (old self).count_of(number) + Int(added.number == number)
@@ -80,7 +94,10 @@ fn Pool.find_partner(self, page: Page) -> Int? {
 // Takes back a frame. One that has worn out is split up, and its pages are matched afresh.
 pub fn Pool.release(edit self, take frame: Frame) {
   proved require frame.has_size(@page_size)
+  proved require if frame.is_pair() { @lent_pairs() > 0 and @can_count(0) } else { @can_count(1) }
+  claim never panics
   claim @page_count() == (old self).page_count() + (old frame).page_count()
+  claim @repairs_left() == (old self).repairs_left() + (old frame).repairs_left()
   claim @lent_pairs() == (old self).lent_pairs() - Int((old frame).is_pair())
   claim every number: Size {
     @count_of(number) == (old self).count_of(number) + (old frame).count_of(number)
@@ -105,6 +122,9 @@ pub fn Pool.release(edit self, take frame: Frame) {
 // none once only `reserve` frames are left.
 pub fn Pool.store(edit self, contents: [u8], reserve: Size) -> Frame? {
   require contents.size == @page_size
+  proved require @can_count(0)
+  claim never panics
+  claim terminates
   claim if result is some(frame) {
     frame.is_sound() and frame.has_size(@page_size) and frame.read() == contents
   } else {
@@ -121,6 +141,9 @@ pub fn Pool.store(edit self, contents: [u8], reserve: Size) -> Frame? {
   while @free.size > reserve {
     invariant @page_count() == (old self).page_count() and @lent_pairs() == (old self).lent_pairs()
     invariant every number: Size { @count_of(number) == (old self).count_of(number) }
+
+    // A failed pair can come back as two, so the number of free frames needn't fall.
+    decreases @repairs_left()
 
     var frame = @free.pop_front() else panic("there are more free frames than the reserve")
     frame.write(contents)
