@@ -85,6 +85,22 @@ pub type Device {
   claim @pool.pair_count == @pairs()
   claim @single_pages() + 2 * @pairs() + @pool.unpaired.size == @config.physical_pages
 
+  // Every census in the history accounts for all the pages, and they're in order of time.
+  claim every census in @changes {
+    census.physical_pages() == @config.physical_pages and census.writes <= @writes
+  }
+  claim every i in 1..@changes.size { @changes[i - 1].writes <= @changes[i].writes }
+
+  // No call changes how the pages are counted without recording it, or rewrites an earlier record.
+  claim every pub method {
+    if (old self).is_recorded() { @is_recorded() }
+  }
+  claim every pub method { (old @changes).is_prefix_of(@changes) }
+
+spec fn Device.is_recorded(self) -> Bool {
+  @changes.last() is some(last) and last.single_pages == @single_pages() and last.pairs == @pairs()
+}
+
 // How many pages have this number, whether they hold data, are free or wait for a partner.
 spec fn Device.count_of(self, number: Int) -> Int {
   @pool.count_of(number) + @frames.sum(entry => entry?.count_of(number) else 0)
@@ -111,9 +127,11 @@ pub fn Device.new(config: Config, wear: Wear) -> Device {
 // Makes a device whose cells can each flip `endurance_of(physical_page, cell)` times. Cell n is bit
 // n % 8 of byte n / 8, and a page's spare cells are numbered after its last byte.
 pub fn Device.with_endurances(config: Config, endurance_of: fn(Size, Size) -> Endurance) -> Device {
+  claim result.is_recorded() and result.single_pages() == config.physical_pages
+
   var pool = Pool.new(config.page_size, config.pairs_pages)
   for number in 0..config.physical_pages {
-    invariant pool.page_count() == number and pool.lent_pairs() == 0
+    invariant pool.free.size == number and pool.pair_count == 0 and pool.unpaired.is_empty()
     invariant every other: Size { pool.count_of(other) == Int(other < number) }
 
     pool.add(
@@ -145,6 +163,7 @@ pub fn Device.write(edit self, page: Int, contents: [u8]) fails DeviceError {
   claim terminates
   claim never panics except [too_many_writes]
   claim if succeeds { @read(page) is some(bytes) and bytes == contents }
+  claim @writes == old @writes + Int(succeeds)
 
   // A write is refused only for the reason that it gives.
   claim (fails :no_such_page) == not 0 <= page < @logical_pages()
@@ -226,6 +245,10 @@ pub fn Device.census(self) -> Census {
 
 // The device's life so far: its first census, one for each change, and the present one.
 pub fn Device.history(self) -> List<Census> {
+  claim @changes.is_prefix_of(result) and result.last() == @census()
+  claim every census in result { census.physical_pages() == @config.physical_pages }
+  claim every i in 1..result.size { result[i - 1].writes <= result[i].writes }
+
   now = @census()
   if @changes.last() == now { @changes } else { @changes + [now] }
 }
