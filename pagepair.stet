@@ -74,6 +74,7 @@ pub type Device {
   changes: List<Census>,
 }
   claim @pool.page_size == @config.page_size and @pool.pairs_pages == @config.pairs_pages
+  claim @frames.size == @config.physical_pages - 1
   claim every entry in @frames {
     if entry is some(frame) { frame.is_sound() and frame.has_size(@pool.page_size) }
   }
@@ -112,6 +113,17 @@ spec fn Device.single_pages(self) -> Int {
 
 spec fn Device.pairs(self) -> Int {
   @pool.free_pairs() + @frames.count(entry => entry is some(:pair(_, _)))
+}
+
+spec fn Device.stored_pages(self) -> Int { @frames.count(entry => entry is not none) }
+
+spec fn Device.serves(self, physical: Int, logical: Int) -> Bool {
+  @frames.get(logical) is some(some(frame)) and frame.count_of(physical) > 0
+}
+
+// No physical page serves two logical pages.
+pub proof fn no_page_serves_two(device: Device, physical: Size, a: Size, b: Size) {
+  claim if device.serves(physical, a) and device.serves(physical, b) { a == b }
 }
 
 // Makes a device whose cells have random endurances. Each page draws from its own stream, so two
@@ -171,6 +183,11 @@ pub fn Device.write(edit self, page: Int, contents: [u8]) fails DeviceError {
   claim if fails :full { @read(page) is none and @pool.free.size <= 1 }
   claim if fails :no_replacement { @pool.free.is_empty() }
 
+  // The capacity that the charts show is what a caller can really store.
+  claim if succeeds { @stored_pages() <= @census().capacity() }
+  claim if fails :full { @stored_pages() >= @census().capacity() }
+  claim if fails :no_replacement { @stored_pages() == @census().capacity() + 1 }
+
   // No other page changes, and nor does this one if the write is refused.
   claim @logical_pages() == (old self).logical_pages()
   claim every other in 0..@logical_pages() {
@@ -217,11 +234,19 @@ fn Device.forget(edit self, page: Int) {
 // Ages the device until it can't hold a single page. It overwrites the logical pages in turn with
 // random bytes, and gives up the last of them whenever a write is refused.
 pub fn Device.wear_out(edit self, seed: Int = 0) {
+  claim never panics except [too_many_writes]
+  claim @census().capacity() == 0 and @stored_pages() == 0
+
   var rng = random.new(seed), pages_in_use = @frames.size, page = 0
   while pages_in_use > 0 {
+    invariant 0 <= pages_in_use <= @frames.size
+    invariant every given_up in pages_in_use..@frames.size { @frames[given_up] is none }
+    invariant pages_in_use > 0 or @pool.free.size <= 1
+
     if page >= pages_in_use { page = 0 }
     @write(page, rng.bytes(@config.page_size)) catch error {
       if error is :no_such_page | :wrong_size { panic("only whole pages are written, in range") }
+      prove @pool.free.size <= Int(@frames[page] is none)
       pages_in_use -= 1
       @forget(pages_in_use)
       continue
@@ -236,6 +261,7 @@ pub fn Device.census(self) -> Census {
   claim result.single_pages == @single_pages() and result.pairs == @pairs()
   claim result.unpaired_pages == @pool.unpaired.size and result.writes == @writes
   claim result.physical_pages() == @config.physical_pages
+  claim result.single_pages + result.pairs == @stored_pages() + @pool.free.size
 
   pairs = @pool.pair_count
   unpaired_pages = @pool.unpaired.size

@@ -96,6 +96,7 @@ pub fn Pool.release(edit self, take frame: Frame) {
   proved require frame.has_size(@page_size)
   proved require if frame.is_pair() { @lent_pairs() > 0 and @can_count(0) } else { @can_count(1) }
   claim never panics
+  claim if (old frame).is_sound() { identical(@free.items(), old @free.items() + [old frame]) }
   claim @page_count() == (old self).page_count() + (old frame).page_count()
   claim @repairs_left() == (old self).repairs_left() + (old frame).repairs_left()
   claim @lent_pairs() == (old self).lent_pairs() - Int((old frame).is_pair())
@@ -126,7 +127,10 @@ pub fn Pool.store(edit self, contents: [u8], reserve: Size) -> Frame? {
   claim never panics
   claim terminates
   claim if result is some(frame) {
-    frame.is_sound() and frame.has_size(@page_size) and frame.read() == contents
+    frame.is_sound()
+      and frame.has_size(@page_size)
+      and frame.read() == contents
+      and @free.size >= reserve
   } else {
     @free.size <= reserve
   }
