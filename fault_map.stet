@@ -64,6 +64,7 @@ pub simd fn FaultMap.new_differences(self, actual: [u8], expected: [u8]) -> List
   require expected.size == actual.size
   proved require @covers(actual.size)
   claim never panics
+  claim ascends_below(result, actual.size)
   claim every position: Size {
     result.has(position)
       == (position < actual.size and actual[position] != expected[position] and not @has(position))
@@ -72,21 +73,33 @@ pub simd fn FaultMap.new_differences(self, actual: [u8], expected: [u8]) -> List
   var found = List<Size>()
   whole_words = actual.size / 64
   for index in 0..whole_words {
+    invariant ascends_below(found, index * 64)
+
     start = index * 64
     differing = masks.bitmask_x64(k => actual[start + k] != expected[start + k])
     push_positions(edit found, start, differing & ~@words[index])
   }
 
   for position in whole_words * 64..actual.size {
+    invariant ascends_below(found, position)
+
     if actual[position] != expected[position] and not @has(position) { found.push(position) }
   }
 
   found
 }
 
+// Whether each position is greater than those before it, and less than `end`.
+spec fn ascends_below(positions: [Size], end: Int) -> Bool {
+  every i, position in positions {
+    position < end and every j in 0..i { positions[j] < position }
+  }
+}
+
 // Pushes `start + k` for each bit k that is set in `word`.
 inline fn push_positions(edit positions: List<Size>, start: Size, word: u64) {
   claim terminates
+  claim if ascends_below(old positions, start) { ascends_below(positions, start + 64) }
   claim every position: Size {
     positions.has(position)
       == ((old positions).has(position)
@@ -97,6 +110,7 @@ inline fn push_positions(edit positions: List<Size>, start: Size, word: u64) {
   spec var from = 0
   while rest != 0 {
     decreases 64 - from
+    invariant if ascends_below(old positions, start) { ascends_below(positions, start + from) }
     invariant every k in 0..64 { has_bit(rest, k) == (k >= from and has_bit(word, k)) }
     invariant every position: Size {
       positions.has(position)

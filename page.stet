@@ -22,6 +22,11 @@ pub unique type Page {
     if @faults.has(position) { position < @cells.bytes.size }
   }
 
+  // The spares are used up before any byte is given up.
+  claim every position: Size {
+    if @faults.has(position) { @unused_spares.is_empty() }
+  }
+
 // The spare cells are numbered after the `size * 8` cells that hold data.
 pub fn Page.new(
   number: Size,
@@ -42,14 +47,27 @@ pub fn Page.spares_used(self) -> Size { @patches.size }
 pub fn Page.read(self) -> List<u8> {
   claim never panics
   claim result.size == @size()
+  claim every position, byte in result {
+    byte == patched(@cells.bytes[position], position, @patches)
+  }
 
   var bytes = @cells.bytes
-  for patch in @patches {
+  for done, patch in @patches {
+    invariant every at, value in bytes { value == patched(@cells.bytes[at], at, @patches[..done]) }
+
     edit byte = bytes[patch.position]
     byte = (byte & ~patch.mask) | (patch.mask * u8(patch.spare.bit))
   }
 
   bytes
+}
+
+// What a byte reads as, after those of the patches that are at its position.
+spec fn patched(byte: u8, position: Int, patches: [Patch]) -> u8 {
+  patch = patches.last() else return byte
+  earlier = patched(byte, position, patches[..patches.size - 1])
+  if patch.position != position { return earlier }
+  if patch.spare.bit { earlier | patch.mask } else { earlier & ~patch.mask }
 }
 
 // Writes and verifies `contents`. Afterward, each byte either reads back right or is in `faults`.
@@ -59,6 +77,12 @@ pub fn Page.write(edit self, contents: [u8]) {
   claim terminates
   claim @number == old @number and @size() == contents.size
   claim every position, byte in contents { @faults.has(position) or @read()[position] == byte }
+
+  // No byte is marked without cause, and no fault is forgotten.
+  claim every position, byte in contents {
+    @faults.has(position) == ((old @faults).has(position) or @read()[position] != byte)
+  }
+
   claim @repairs_left() <= (old self).repairs_left()
   claim identical(@faults, old @faults) or @repairs_left() < (old self).repairs_left()
 
@@ -68,6 +92,7 @@ pub fn Page.write(edit self, contents: [u8]) {
   // A new spare may be stuck as well, so repairs are verified in their turn. This ends, since each
   // repair uses up a spare or a byte.
   loop {
+    invariant @has_only_true_faults(old @faults, contents)
     decreases @repairs_left()
 
     stored = @read()
@@ -75,6 +100,8 @@ pub fn Page.write(edit self, contents: [u8]) {
     if wrong.is_empty() { return }
     spec before = self
     for done, position in wrong {
+      invariant @has_only_true_faults(old @faults, contents)
+      invariant every later in done..wrong.size { @byte_at(wrong[later]) != contents[wrong[later]] }
       invariant if done == 0 {
         identical(self, before)
       } else {
@@ -82,6 +109,21 @@ pub fn Page.write(edit self, contents: [u8]) {
       }
 
       @repair(position, stored[position], contents)
+    }
+  }
+}
+
+spec fn Page.byte_at(self, position: Int) -> u8? {
+  patched(try @cells.bytes.get(position), position, @patches)
+}
+
+// Whether the page has all the `earlier` faults, and others only where it differs from `contents`.
+spec fn Page.has_only_true_faults(self, earlier: FaultMap, contents: [u8]) -> Bool {
+  every position: Size {
+    if earlier.has(position) {
+      @faults.has(position)
+    } else if @faults.has(position) {
+      @byte_at(position) != contents.get(position)
     }
   }
 }
@@ -100,6 +142,14 @@ fn Page.repair(edit self, position: Size, stored: u8, contents: [u8]) {
   claim never panics
   claim @repairs_left() <= (old self).repairs_left()
   claim (old @faults).has(position) or @repairs_left() < (old self).repairs_left()
+  spec gives_up = (old @unused_spares).is_empty()
+  claim every other: Size {
+    @faults.has(other) == ((old @faults).has(other) or gives_up and other == position)
+  }
+
+  claim every other: Size {
+    if gives_up or other != position { @byte_at(other) == (old self).byte_at(other) }
+  }
 
   spare = @unused_spares.pop_front() else {
     @faults.add(position)
