@@ -48,3 +48,16 @@ test "an array wears as plain cells do, one at a time" (seed: u32, size: u8, str
     expect array.bytes == expected
   }
 }
+
+// No test could use up a real endurance, so this reads the counts that the claim on `write` is
+// about.
+test "each cell starts with its whole endurance, however great" (drawn: [Endurance; 24]) {
+  cells = CellArray.new(3, cell => drawn[cell])
+  for cell, endurance in drawn {
+    var count = 0
+    for k, plane in cells.planes { count += Int((plane[cell / 8] >> (cell % 8)) & 1) << k }
+    expect count == endurance
+  }
+
+  expect cells.bytes == [0, 0, 0] and cells.stuck == [0, 0, 0]
+}
