@@ -287,9 +287,31 @@ fn Device.record_census(edit self) {
 
 // Reports on every physical page, in order of number.
 pub fn Device.inspect(self) -> List<PageReport> {
+  claim every number: Size {
+    reports_on(result, number) == Int(number < @config.physical_pages)
+  }
+
+  claim every i in 1..result.size { result[i - 1].number <= result[i].number }
+
   var reports = @pool.unpaired.map(page => report_page(page, :unpaired, none))
-  for frame in @pool.free { reports.append(report_frame(frame, none)) }
+  spec waiting = reports
+  for done, frame in @pool.free {
+    invariant every number: Size {
+      reports_on(reports, number)
+        == reports_on(waiting, number)
+          + @pool.free.items()[..done].sum(free => free.count_of(number))
+    }
+
+    reports.append(report_frame(frame, none))
+  }
+
   for logical_page, entry in @frames {
+    invariant every number: Size {
+      reports_on(reports, number)
+        == @pool.count_of(number)
+          + @frames[..logical_page].sum(held => held?.count_of(number) else 0)
+    }
+
     if entry is some(frame) { reports.append(report_frame(frame, logical_page)) }
   }
 
@@ -297,7 +319,13 @@ pub fn Device.inspect(self) -> List<PageReport> {
   reports
 }
 
+spec fn reports_on(reports: [PageReport], number: Int) -> Int {
+  reports.count(report => report.number == number)
+}
+
 fn report_frame(frame: Frame, logical_page: Size?) -> List<PageReport> {
+  claim every number: Size { reports_on(result, number) == frame.count_of(number) }
+
   match frame {
     :single(page) => [report_page(page, :single, logical_page)]
     :pair(primary, backup) => [
