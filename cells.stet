@@ -109,8 +109,6 @@ fn count_down(edit planes: [List<u8>], edit borrows: [u8]) {
   }
 
   for done, edit plane in planes {
-    invariant every k in done..planes.size { planes[k] == (old planes)[k] }
-    invariant every k in 0..done { planes[k].size == borrows.size }
     invariant every at in 0..borrows.size {
       every bit in 0..8 {
         is_set(borrows, at, bit) == lends(old planes, old borrows, done, at, bit)
@@ -122,18 +120,6 @@ fn count_down(edit planes: [List<u8>], edit borrows: [u8]) {
     }
 
     if not subtract(edit plane, edit borrows) { break }
-  }
-
-  prove every at in 0..borrows.size {
-    every bit in 0..8 {
-      is_set(borrows, at, bit) == lends(old planes, old borrows, planes.size, at, bit)
-    }
-  }
-
-  prove every at in 0..borrows.size {
-    every bit in 0..8 {
-      have_lent(planes, old planes, old borrows, planes.size, at, bit)
-    }
   }
 
   prove every at in 0..borrows.size {

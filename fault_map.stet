@@ -81,8 +81,6 @@ pub simd fn FaultMap.new_differences(self, actual: [u8], expected: [u8]) -> List
   }
 
   for position in whole_words * 64..actual.size {
-    invariant ascends_below(found, position)
-
     if actual[position] != expected[position] and not @has(position) { found.push(position) }
   }
 

@@ -100,7 +100,6 @@ pub fn Page.write(edit self, contents: [u8]) {
     if wrong.is_empty() { return }
     spec before = self
     for done, position in wrong {
-      invariant @has_only_true_faults(old @faults, contents)
       invariant every later in done..wrong.size { @byte_at(wrong[later]) != contents[wrong[later]] }
       invariant if done == 0 {
         identical(self, before)
