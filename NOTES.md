@@ -17,6 +17,8 @@
 3. No physical page serves two logical pages.
 4. A write that can't be stored fails openly, and all that I stored earlier stays readable.
 5. An overwrite isn't refused while there is a free page, or two unpaired pages that fit together.
+6. No physical page is lost, and the census, the history and the charts count them truly.
+7. Cells last as long as I asked, since every lifetime that I report rests on that.
 
 ## Other rules
 - A worn cell counts as faulty only once a write has tried to flip it. So capacity is what's known so
@@ -26,4 +28,7 @@
   readable, and writes are refused until one is discarded.
 - Capacity can rise, when both pages of a split pair find partners.
 - A page is never retired for its number of faults. It waits for a partner for as long as it takes.
+- The history dates a change by the writes that were acknowledged before the one that found it. So
+  two entries can have the same count of writes.
+- `wear_out` overwrites whatever was stored, and leaves nothing stored.
 - Cells don't fail when they're read or left alone.

@@ -76,24 +76,44 @@ fn main() {
   is verified. One frame is kept free for that, so n physical pages hold at most n - 1 logical ones.
 
 ## What's proved, and what's tested
-Proved:
-- No byte position is marked faulty in both pages of a pair, and after a write to a physical page,
-  each byte that reads back wrong is marked.
-- An acknowledged write reads back exactly. Writing or discarding another page doesn't change it.
-- After a refused write every page reads as it did before, and a read never panics.
-- `:no_replacement` means that no frame is free, and `:full` that at most one is. With pairing on,
-  no two unpaired pages fit together.
+Proved, for a device of any size, with any endurances, as long as memory doesn't run out:
+- **Contents.** An acknowledged write reads back exactly. Writing or discarding another page doesn't
+  change it. After a refused write every page reads as it did before.
+- **No hang or panic.** A read, a write or a discard always ends, and doesn't panic. The one
+  exception is a device that has already acknowledged 2^56 writes, which panics at the next.
+- **Pairing.** No byte position is marked faulty in both pages of a pair. With pairing on, no two
+  unpaired pages fit together. A damaged page takes the first page in the waiting line that it fits,
+  or else joins the end of the line.
+- **Faults.** After a write to a physical page, the marked bytes are those that were marked before
+  and those that read back wrong, and no others. None is marked while the page has a spare left.
+- **Pages.** Each physical page is in exactly one place: it serves one logical page, is free, or
+  waits for a partner. So none is lost, and none serves two logical pages.
+- **Counts.** `census()` gives the true numbers of single pages, pairs and unpaired pages, and a
+  write adds to its count of writes only if it's acknowledged. `history()` misses no change that a
+  call leaves behind, is in order, and ends at the present. `inspect()` lists each page once, in order.
+- **Capacity.** After an acknowledged write, the stored pages are within the capacity. `:full` means
+  that they've reached it, and `:no_replacement` that no frame is free. If `wear_out` ends, no
+  capacity is left and nothing is stored. It has no panic but that of a write.
+- **Wear.** A cell that's written takes the new bit unless its count of flips left is 0. That count
+  falls by one at each flip, and at no other write. This covers the vector code.
 
-That a new device starts out sound is proved for `Device.new`, and only tested for other closures
-given to `with_endurances`.
+Only tested:
+- That `Device.new` draws normal endurances with the mean, the deviation and the seed that were asked
+  for, and that each cell's count starts at its endurance. The tests flip cells and spares until they
+  stick, and measure what they lasted.
+- That `wear_out` ends, writes every page in turn, and follows its seed.
+- The choices that decide how long a device lasts: which cell gets a spare, that a patch mends it,
+  which free frame a write takes, and that a write wears nothing else. The proofs would allow a device
+  that wore out too soon, or too late. So tests/model.tests compares whole lives with a plain model.
+- What `inspect()` says of each page, and the write at which the history dates a change.
+- That making a device, `history()` and `inspect()` don't panic.
+- The charts and the demo.
 
-No physical page serves two logical pages, because a frame owns its pages and the compiler refuses to
-copy a page.
+tests/rules.tests also checks the pairing, the contents and each page's use after every step of many
+small devices' lives.
 
-Only tested: that no physical page goes missing or is marked faulty without cause, that spares are
-used up first, that a write ends without a panic, how the cells wear (against a plain version), and
-the census, history, reports and charts. tests/rules.tests checks the pairing, the contents and each
-page's use after every step of many small devices' lives.
+The proofs about a new device are for `Device.new`, and for `with_endurances` with a closure that reads
+any table (proved.stet). They aren't run on your own closure.
 
 ## Time and memory
 Every cell has its own count of flips, so a device takes about 14 times its size in memory at an
