@@ -194,6 +194,10 @@ pub fn Device.write(edit self, page: Int, contents: [u8]) fails DeviceError {
     if fails or other != page { @read(other) == (old self).read(other) }
   }
 
+  claim every other, entry in @frames {
+    other == page or (entry is none) == ((old @frames)[other] is none)
+  }
+
   @check_number(page)
   if contents.size != @config.page_size { fail :wrong_size }
 
@@ -240,7 +244,7 @@ pub fn Device.wear_out(edit self, seed: Int = 0) {
   var rng = random.new(seed), pages_in_use = @frames.size, page = 0
   while pages_in_use > 0 {
     invariant 0 <= pages_in_use <= @frames.size
-    invariant every given_up in pages_in_use..@frames.size { @frames[given_up] is none }
+    invariant every other, entry in @frames { other < pages_in_use or entry is none }
     invariant pages_in_use > 0 or @pool.free.size <= 1
 
     if page >= pages_in_use { page = 0 }

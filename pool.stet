@@ -127,13 +127,10 @@ pub fn Pool.store(edit self, contents: [u8], reserve: Size) -> Frame? {
   claim never panics
   claim terminates
   claim if result is some(frame) {
-    frame.is_sound()
-      and frame.has_size(@page_size)
-      and frame.read() == contents
-      and @free.size >= reserve
-  } else {
-    @free.size <= reserve
+    frame.is_sound() and frame.has_size(@page_size) and frame.read() == contents
   }
+
+  claim if result is none { @free.size <= reserve } else { @free.size >= reserve }
 
   // No page leaves the pool, but those that are handed over.
   claim @page_count() + (result?.page_count() else 0) == (old self).page_count()
