@@ -97,3 +97,19 @@ test "wearing out writes every page in turn, and gives up the last at each refus
   expect device.history() == plain.history()
   expect device.inspect() == plain.inspect()
 }
+
+test "a device whose workload has the same seed survives as often as chance says" {
+  // A cell is dead if it draws half a deviation below this mean, as 30.85% do. The first write is
+  // acknowledged unless it gives a 1 to a dead cell.
+  expected = (1.0 - 0.3085 / 2.0).powi(8)
+  config = Config { physical_pages: 2, page_size: 1, spare_cells: 0 }
+  lives = 200_000
+  var survivors = 0
+  for seed in 0..lives {
+    var device = Device.new(config, Wear { mean: 1, deviation: 1, seed })
+    device.wear_out(seed)
+    if device.census().writes > 0 { survivors += 1 }
+  }
+
+  expect (F64(survivors) / F64(lives) - expected).abs() < 0.004  // four standard errors
+}
