@@ -157,6 +157,50 @@ test "the seed chooses the endurances, and no two pages get the same ones" {
   expect Set.of(both.chunks(256 * 8).map(page => copy page)).size == 16
 }
 
+// Whether a byte tells nothing of a flag, by a chi-squared test with 255 degrees of freedom. Chance
+// alone exceeds the limit once in 60 million times.
+fn are_independent(bytes: [u8], flags: [Bool]) -> Bool {
+  var seen = [0.0; 256], flagged = [0.0; 256]
+  for index, byte in bytes {
+    seen[byte] += 1.0
+    if flags[index] { flagged[byte] += 1.0 }
+  }
+
+  rate = F64(flags.count(flag => flag)) / F64(flags.size)
+  var chi_squared = 0.0
+  for byte, count in seen {
+    chi_squared += (flagged[byte] - count * rate).powi(2) / (count * rate * (1.0 - rate))
+  }
+
+  chi_squared < 400.0
+}
+
+test "no data that's drawn from a device's seed tells which of its cells are weak" {
+  seeds = 8000
+  config = Config { physical_pages: 3, page_size: 1, spare_cells: 0 }
+  live_cells = List.filled_by(seeds, seed => {
+    var device = Device.new(config, Wear { mean: 2, deviation: 2, seed })
+    List.filled_by(config.physical_pages, _ => {
+      var page = device.take_page()
+      page.write([0xff])
+      page.read()[0]
+    })
+  })
+
+  // Stream 0 is `random.new(seed)`, which `wear_out` uses. A caller's workload may use the others.
+  for stream in 0..4 {
+    var workloads = List.filled_by(seeds, seed => random.stream(seed, stream))
+    for _ in 0..4 {
+      var drawn = List<u8>()
+      for edit rng in workloads { drawn.append(rng.bytes(1)) }
+      for cell in 0..config.physical_pages * 8 {
+        is_live = live_cells.map(pages => ((pages[cell / 8] >> (cell % 8)) & 1) == 1)
+        expect are_independent(drawn, is_live)
+      }
+    }
+  }
+}
+
 test "the greatest mean and deviation make a device that works" {
   wear = Wear { mean: 1 << 56, deviation: 1 << 56 }
   var device = Device.new(Config { physical_pages: 2, page_size: 4, spare_cells: 32 }, wear)
