@@ -13,19 +13,19 @@ It wears out the same memory under three designs. `--help` lists what you can va
 
 ```text
 Usable capacity, as a share of the physical pages
-100% |#####################
- 90% |                   ++######
- 80% |                       ++  ##
- 70% |                         ++  ###
- 60% |                                ##
- 50% |                           +      #######################
- 40% |                            +                            ##
- 30% | .                                                         #
- 20% |  .                          +
- 10% |   .
-  0% |    .                         +                             #
+100% |######################
+ 90% |                    ++####
+ 80% |                       ++ ###
+ 70% |                         ++  ##
+ 60% |                               ####
+ 50% |                           ++      #######################
+ 40% |                                                          #
+ 30% | .                           +                             #
+ 20% |  .
+ 10% |   .                          +
+  0% |    .                          +                            #
      +-------------------------------------------------------------
-      0                                 119,941 acknowledged writes
+      0                                 120,110 acknowledged writes
       . discard a page at its first stuck cell
       + patch, then discard
       # patch, then pair

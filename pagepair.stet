@@ -129,7 +129,8 @@ pub proof fn no_page_serves_two(device: Device, physical: Size, a: Size, b: Size
 // Makes a device whose cells have random endurances. Each page draws from its own stream, so two
 // designs with the same `wear` get the same data cells, and can be compared fairly.
 pub fn Device.new(config: Config, wear: Wear) -> Device {
-  var streams = List.filled_by(config.physical_pages, page => random.stream(wear.seed, page))
+  // The streams from 0 up are left to workloads with the same seed. Stream 0 is `random.new(seed)`.
+  var streams = List.filled_by(config.physical_pages, page => random.stream(wear.seed, -1 - page))
   Device.with_endurances(config, (page, _) => {
     flips = F64(wear.mean) + F64(wear.deviation) * streams[page].normal()
     flips.round().to_int_clamped(0, cells.max_endurance)
