@@ -79,3 +79,17 @@ test "the SVG's lines are drawn to the scale of its axes, and each has its own c
   expect file.contains("M0 32 H267 V192 H534 V320 H534 M0 406 h24' fill='none' stroke='#009e73'")
   expect file.contains("y='390'>longer<") and file.contains("y='410'>shorter<")
 }
+
+// The history of a device that refused its first write.
+fn shortest_life() -> Series {
+  history: List<Census> = [
+    Census { writes: 0, single_pages: 10, pairs: 0, unpaired_pages: 0 },
+    Census { writes: 0, single_pages: 1, pairs: 0, unpaired_pages: 9 },
+  ]
+
+  Series { label: "dead", history }
+}
+
+test "a device that dies at its first write is drawn as a drop" {
+  expect svg([shortest_life(), life("other")]).contains("'M0 32 H1 V320 H1 ")
+}
