@@ -93,3 +93,34 @@ fn shortest_life() -> Series {
 test "a device that dies at its first write is drawn as a drop" {
   expect svg([shortest_life(), life("other")]).contains("'M0 32 H1 V320 H1 ")
 }
+
+// A history of 20 pages, from the writes between its changes and the single pages after each.
+fn life_of(changes: [(u8, u8)]) -> Series {
+  var history: List<Census> = [Census { writes: 0, single_pages: 20, pairs: 0, unpaired_pages: 0 }]
+  var writes = 0
+  for (wait, pages) in changes {
+    writes += wait
+    single_pages = Int(pages) % 21
+    history.push(Census { writes, single_pages, pairs: 0, unpaired_pages: 20 - single_pages })
+  }
+
+  Series { label: "any", history }
+}
+
+test "every line runs from its first capacity to its last, and shows the true one between" (
+  changes: List<(u8, u8)>,
+  other: List<(u8, u8)>,
+) {
+  series = life_of(changes)
+  end = longest_life([series, life_of(other)])
+  columns = each(text_columns, plot_width)
+
+  // With a row for each page, a height is a capacity.
+  heights = series.heights(end, columns, 20)
+  expect heights.first() == series.history.first()?.capacity()
+  expect heights.last() == series.history.last()?.capacity()
+  for column in 1..heights.size {
+    census = series.history.last_where(census => census.writes * columns <= end * column)
+    expect heights[column] == census?.capacity()
+  }
+}
