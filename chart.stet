@@ -157,11 +157,12 @@ fn longest_life(lives: [Series]) -> Int {
 }
 
 // Scales a history to a plot whose last column stands for `end` writes, and returns the height in
-// each column. It stops at the first column that reaches the last census.
+// each column. Column 0 has the first census, even if the first write changed it. The line then
+// stops at the first column that reaches the last census, so it always has a length.
 fn Series.heights(self, end: Int, columns: Int, rows: Int) -> List<Int> {
-  var heights = List<Int>(), current = 0
-  if @history.is_empty() { return heights }
-  for column in 0..=columns {
+  first = @history.first() else return []
+  var heights: List<Int> = [scaled_capacity(first, rows)], current = 0
+  for column in 1..=columns {
     writes = i128(end) * column / columns
     while @history.get(current + 1) is some(next) and next.writes <= writes { current += 1 }
     heights.push(scaled_capacity(@history[current], rows))

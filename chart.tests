@@ -117,6 +117,7 @@ test "every line runs from its first capacity to its last, and shows the true on
 
   // With a row for each page, a height is a capacity.
   heights = series.heights(end, columns, 20)
+  expect heights.size >= 2  // An SVG shows nothing of a line with one point.
   expect heights.first() == series.history.first()?.capacity()
   expect heights.last() == series.history.last()?.capacity()
   for column in 1..heights.size {
