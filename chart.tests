@@ -125,3 +125,7 @@ test "every line runs from its first capacity to its last, and shows the true on
     expect heights[column] == census?.capacity()
   }
 }
+
+test "the text chart credits no write to a device that acknowledged none" {
+  expect text([shortest_life()]).lines()[13].ends_with(" 0 acknowledged writes")
+}
