@@ -129,3 +129,9 @@ test "every line runs from its first capacity to its last, and shows the true on
 test "the text chart credits no write to a device that acknowledged none" {
   expect text([shortest_life()]).lines()[13].ends_with(" 0 acknowledged writes")
 }
+
+test "the text chart's axis ends at the most writes in any census" (lives: List<List<(u8, u8)>>) {
+  series = lives.map(changes => life_of(changes))
+  most = series.flat_map(one => one.history.map(census => census.writes)).max() else 0
+  expect text(series).lines()[13].ends_with(" {most.with_commas()} acknowledged writes")
+}
