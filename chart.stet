@@ -72,7 +72,7 @@ const colors: List<Text> = ["#d55e00", "#009e73", "#0072b2", "#cc79a7", "#e69f00
 // A chart as a whole SVG file. It's built as text, since Html would need a grant from every
 // program that adds this package.
 pub fn svg(lives: [Series]) -> Text {
-  longest = longest_life(lives)
+  longest = max(longest_life(lives), 1)  // The axis needs two ticks, even if nothing was written.
   step = tick_step(longest)
   end = longest.round_up(step)
   var parts = axes(end, step)
@@ -146,9 +146,8 @@ fn tick_step(span: Int) -> Int {
   }
 }
 
-// This is at least 1, so that an axis has a length even if nothing was ever written.
 fn longest_life(lives: [Series]) -> Int {
-  var longest = 1
+  var longest = 0
   for life in lives {
     if life.history.last() is some(last) { longest = max(longest, last.writes) }
   }
