@@ -135,3 +135,8 @@ test "the text chart's axis ends at the most writes in any census" (lives: List<
   most = series.flat_map(one => one.history.map(census => census.writes)).max() else 0
   expect text(series).lines()[13].ends_with(" {most.with_commas()} acknowledged writes")
 }
+
+test "a sweep from 0 to 6 spares doesn't draw its two ends alike" {
+  legend = text(List.filled_by(7, spares => life("{spares} spares"))).lines()[14..]
+  expect legend[0].words().first() != legend[6].words().first()
+}
