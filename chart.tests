@@ -140,3 +140,13 @@ test "a sweep from 0 to 6 spares doesn't draw its two ends alike" {
   legend = text(List.filled_by(7, spares => life("{spares} spares"))).lines()[14..]
   expect legend[0].words().first() != legend[6].words().first()
 }
+
+test "the first 24 series each look like no other, however many follow" {
+  lives = List.filled(each(1, 7, 24, 25, 100), life("same"))
+  text_looks = text(lives).lines()[14..].map(line => copy line)
+  svg_looks = svg(lives).lines().filter_map(line => copy try line.cut_text(" h24' ").1)
+  for looks in [text_looks, svg_looks] {
+    expect looks.size == lives.size
+    for look in looks.first_items(24) { expect looks.count(other => other == look) == 1 }
+  }
+}
