@@ -37,14 +37,15 @@ pub fn csv_table(lives: [Series]) -> Text {
 
 const text_columns = 60
 const text_rows = 10
-const marks: List<Text> = [".", "+", "#", "o", "x", "*"]
+const marks = ".+#ox*ABCDEFGHIJKLMNPQRS".char_list()
 
-// A chart for a terminal. Where series meet, the later one is on top.
+// A chart for a terminal. Where series meet, the later one is on top. Any after the 24th are drawn
+// as question marks.
 pub fn text(lives: [Series]) -> Text {
   end = longest_life(lives)
   var grid = List.filled(text_rows + 1, List<Text>.filled(text_columns + 1, " ")), legend = ""
   for index, life in lives {
-    mark = marks[index % marks.size]
+    mark = "{marks.get(index) else '?'}"
     for column, height in life.heights(end, text_columns, text_rows) { grid[height][column] = mark }
     legend.add("      {mark} {life.label}\n")
   }
@@ -69,18 +70,20 @@ const legend_line_height = 20
 // From Okabe and Ito's palette, whose colors stay distinct to color-blind readers.
 const colors: List<Text> = ["#d55e00", "#009e73", "#0072b2", "#cc79a7", "#e69f00", "#56b4e9"]
 
+// Each round of the colors has its own dashes.
+const dashes: List<Text> = ["none", "10 4", "2 3", "8 3 2 3"]
+
 // A chart as a whole SVG file. It's built as text, since Html would need a grant from every
-// program that adds this package.
+// program that adds this package. Any series after the 24th are gray.
 pub fn svg(lives: [Series]) -> Text {
   longest = max(longest_life(lives), 1)  // The axis needs two ticks, even if nothing was written.
   step = tick_step(longest)
   end = longest.round_up(step)
   var parts = axes(end, step)
   for index, life in lives {
-    color = colors[index % colors.size]
     y = plot_height + 66 + index * legend_line_height
     path = step_path(life.heights(end, plot_width, plot_height))
-    parts.push("<path d='{path} M0 {y} h24' fill='none' stroke='{color}' stroke-width='2'/>\n")
+    parts.push("<path d='{path} M0 {y} h24' fill='none' {stroke(index)} stroke-width='2'/>\n")
     parts.push("<text x='32' y='{y + 4}'>{escaped(life.label)}</text>\n")
   }
 
@@ -95,6 +98,12 @@ pub fn svg(lives: [Series]) -> Text {
     {parts.join("")}</svg>
 
     """
+}
+
+// The attributes that tell one series' line from the others.
+fn stroke(index: Size) -> Text {
+  dash = dashes.get(index / colors.size) else return "stroke='#888'"
+  "stroke='{colors[index % colors.size]}' stroke-dasharray='{dash}'"
 }
 
 // Makes a label safe between tags, though not inside an attribute.
