@@ -150,3 +150,8 @@ test "the first 24 series each look like no other, however many follow" {
     for look in looks.first_items(24) { expect looks.count(other => other == look) == 1 }
   }
 }
+
+test "no label puts a character in the SVG that XML forbids" {
+  forbidden = each("\u{0}", "\u{8}", "\u{b}", "\u{c}", "\u{1b}", "\u{1f}", "\u{fffe}", "\u{ffff}")
+  expect svg([life("6 µs{forbidden}")]).contains(">6 µs\u{fffd}</text>")
+}
