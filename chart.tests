@@ -155,3 +155,16 @@ test "no label puts a character in the SVG that XML forbids" {
   forbidden = each("\u{0}", "\u{8}", "\u{b}", "\u{c}", "\u{1b}", "\u{1f}", "\u{fffe}", "\u{ffff}")
   expect svg([life("6 µs{forbidden}")]).contains(">6 µs\u{fffd}</text>")
 }
+
+test "any label makes an SVG of XML's characters, with the same tags" (label: Text) {
+  file = svg([life(label)])
+
+  // This is the production Char of XML 1.0.
+  for char in file.chars {
+    expect Int(char) is 0x9 | 0xa | 0xd | 0x20..=0xd7ff | 0xe000..=0xfffd | 0x10000..=0x10ffff
+  }
+
+  plain = svg([life("")])
+  expect file.count("<") == plain.count("<") and file.count(">") == plain.count(">")
+  expect file.count("&") == ["&amp;", "&lt;", "&gt;"].sum(entity => file.count(entity))
+}
