@@ -108,7 +108,20 @@ fn stroke(index: Size) -> Text {
 
 // Makes a label safe between tags, though not inside an attribute.
 fn escaped(label: Str) -> Text {
-  label.replace("&", "&amp;").replace("<", "&lt;").replace(">", "&gt;")
+  var out = ""
+  for char in label.chars {
+    match char {
+      '&' => out.add("&amp;")
+      '<' => out.add("&lt;")
+      '>' => out.add("&gt;")
+      '\t' | '\n' | '\r' => out.push_char(char)
+      // XML has no way to write these, even as escapes.
+      '\u{0}'..='\u{1f}' | '\u{fffe}' | '\u{ffff}' => out.push_char('\u{fffd}')
+      else => out.push_char(char)
+    }
+  }
+
+  out
 }
 
 fn axes(end: Int, step: Int) -> List<Text> {
