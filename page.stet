@@ -27,6 +27,11 @@ pub unique type Page {
     if @faults.has(position) { @unused_spares.is_empty() }
   }
 
+  // No spare is lost or gained.
+  claim every pub method { @spare_cells() == (old self).spare_cells() }
+
+pub spec fn Page.spare_cells(self) -> Int { @patches.size + @unused_spares.size }
+
 // The spare cells are numbered after the `size * 8` cells that hold data.
 pub fn Page.new(
   number: Size,
@@ -34,6 +39,8 @@ pub fn Page.new(
   spare_cells: Size,
   endurance_of: fn(Size) -> Endurance,
 ) -> Page {
+  claim result.spare_cells() == spare_cells
+
   cells = CellArray.new(size, endurance_of)
   spares = List.filled_by(spare_cells, spare => Cell.new(endurance_of(size * 8 + spare)))
   Page { number, faults: FaultMap.new(size), cells, patches: [], unused_spares: Deque.of(spares) }

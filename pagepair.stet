@@ -102,6 +102,15 @@ spec fn Device.is_recorded(self) -> Bool {
   @changes.last() is some(last) and last.single_pages == @single_pages() and last.pairs == @pairs()
 }
 
+// Whether the device is the one that was asked for, with every page free and all of its spares.
+spec fn Device.is_new(self, config: Config) -> Bool {
+  @config == config
+    and @writes == 0
+    and @is_recorded()
+    and @pool.free.size == config.physical_pages
+    and @pool.has_only_singles_with(config.spare_cells)
+}
+
 // How many pages have this number, whether they hold data, are free or wait for a partner.
 spec fn Device.count_of(self, number: Int) -> Int {
   @pool.count_of(number) + @frames.sum(entry => entry?.count_of(number) else 0)
@@ -129,6 +138,8 @@ pub proof fn no_page_serves_two(device: Device, physical: Size, a: Size, b: Size
 // Makes a device whose cells have random endurances. Each page draws from its own stream, so two
 // designs with the same `wear` get the same data cells, and can be compared fairly.
 pub fn Device.new(config: Config, wear: Wear) -> Device {
+  claim result.is_new(config)
+
   // The streams from 0 up are left to workloads with the same seed. Stream 0 is `random.new(seed)`.
   var streams = List.filled_by(config.physical_pages, page => random.stream(wear.seed, -1 - page))
   Device.with_endurances(config, (page, _) => {
@@ -140,12 +151,13 @@ pub fn Device.new(config: Config, wear: Wear) -> Device {
 // Makes a device whose cells can each flip `endurance_of(physical_page, cell)` times. Cell n is bit
 // n % 8 of byte n / 8, and a page's spare cells are numbered after its last byte.
 pub fn Device.with_endurances(config: Config, endurance_of: fn(Size, Size) -> Endurance) -> Device {
-  claim result.is_recorded() and result.single_pages() == config.physical_pages
+  claim result.is_new(config)
 
   var pool = Pool.new(config.page_size, config.pairs_pages)
   for number in 0..config.physical_pages {
     invariant pool.free.size == number and pool.pair_count == 0 and pool.unpaired.is_empty()
     invariant every other: Size { pool.count_of(other) == Int(other < number) }
+    invariant pool.has_only_singles_with(config.spare_cells)
 
     pool.add(
       Page.new(number, config.page_size, config.spare_cells, cell => endurance_of(number, cell))
@@ -183,6 +195,9 @@ pub fn Device.write(edit self, page: Int, contents: [u8]) fails DeviceError {
   claim if fails :wrong_size { contents.size != @config.page_size }
   claim if fails :full { @read(page) is none and @pool.free.size <= 1 }
   claim if fails :no_replacement { @pool.free.is_empty() }
+
+  // A caller's mistake wears nothing.
+  claim if fails :no_such_page | :wrong_size { identical(self, old self) }
 
   // The capacity that the charts show is what a caller can really store.
   claim if succeeds { @stored_pages() <= @census().capacity() }
@@ -223,6 +238,7 @@ pub fn Device.discard(edit self, page: Int) fails DeviceError {
   claim never panics
   claim succeeds == (0 <= page < @logical_pages())
   claim if succeeds { @read(page) is none }
+  claim @census() == (old self).census()
   claim @logical_pages() == (old self).logical_pages()
   claim every other in 0..@logical_pages() {
     other == page or @read(other) == (old self).read(other)

@@ -43,6 +43,10 @@ pub spec fn Pool.count_of(self, number: Int) -> Int {
     + @unpaired.count(page => page.number == number)
 }
 
+pub spec fn Pool.has_only_singles_with(self, spare_cells: Int) -> Bool {
+  every frame in @free { frame is :single(page) and page.spare_cells() == spare_cells }
+}
+
 spec fn Pool.repairs_left(self) -> Int {
   @free.items().sum(frame => frame.repairs_left()) + @unpaired.sum(page => page.repairs_left())
 }
