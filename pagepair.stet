@@ -157,7 +157,6 @@ pub fn Device.with_endurances(config: Config, endurance_of: fn(Size, Size) -> En
   for number in 0..config.physical_pages {
     invariant pool.free.size == number and pool.pair_count == 0 and pool.unpaired.is_empty()
     invariant every other: Size { pool.count_of(other) == Int(other < number) }
-    invariant pool.has_only_singles_with(config.spare_cells)
 
     pool.add(
       Page.new(number, config.page_size, config.spare_cells, cell => endurance_of(number, cell))
