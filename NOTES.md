@@ -6,10 +6,13 @@
   price is one page of capacity, and wear that is spread more evenly than writes in place would
   spread it.
 - **How hard should a write look for a replacement?** It tries every free page and every two
-  unpaired pages. It doesn't split a working pair to match the halves with others, though that could
-  sometimes yield one more pair.
+  unpaired pages. It doesn't split a working pair to match the halves with others, so late in a life
+  the charts understate what pairing can do. At one point the demo's device has 100 pairs, where the
+  best matching of the same faults has 124. Reaching that would mean moving stored data.
 - **Does the layer's own bookkeeping wear?** Here it doesn't. Pointers, fault bitmaps and the page
   table are taken to be reliable. Spare cells do wear.
+- **Should a chart show part of a history?** It expects a whole one. Given a later part, it draws the
+  first census from write 0, where it could leave that stretch blank.
 
 ## Rules that must always hold
 1. Two pages are paired only if no byte position is faulty in both.
@@ -31,4 +34,7 @@
 - The history dates a change by the writes that were acknowledged before the one that found it. So
   two entries can have the same count of writes.
 - `wear_out` overwrites whatever was stored, and leaves nothing stored.
+- A workload may use the device's own seed. Its data is still independent of the endurances.
+- A chart gives each of its first 24 series its own look. Any more are drawn as `?`, or in gray.
+- In an SVG's labels, a character that XML forbids becomes U+FFFD.
 - Cells don't fail when they're read or left alone.

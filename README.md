@@ -77,8 +77,11 @@ fn main() {
 
 ## What's proved, and what's tested
 Proved, for a device of any size, with any endurances, as long as memory doesn't run out:
+- **A new device** has the config that was asked for, with every page free and each page's spares.
+  No write to a page loses a spare or adds one.
 - **Contents.** An acknowledged write reads back exactly. Writing or discarding another page doesn't
-  change it. After a refused write every page reads as it did before.
+  change it. After a refused write every page reads as it did before. One with a bad page number or
+  size changes nothing at all.
 - **No hang or panic.** A read, a write or a discard always ends, and doesn't panic. The one
   exception is a device that has already acknowledged 2^56 writes, which panics at the next.
 - **Pairing.** No byte position is marked faulty in both pages of a pair. With pairing on, no two
@@ -89,8 +92,9 @@ Proved, for a device of any size, with any endurances, as long as memory doesn't
 - **Pages.** Each physical page is in exactly one place: it serves one logical page, is free, or
   waits for a partner. So none is lost, and none serves two logical pages.
 - **Counts.** `census()` gives the true numbers of single pages, pairs and unpaired pages, and a
-  write adds to its count of writes only if it's acknowledged. `history()` misses no change that a
-  call leaves behind, is in order, and ends at the present. `inspect()` lists each page once, in order.
+  write adds to its count of writes only if it's acknowledged. A discard changes no count.
+  `history()` misses no change that a call leaves behind, is in order, and ends at the present.
+  `inspect()` lists each page once, in order.
 - **Capacity.** After an acknowledged write, the stored pages are within the capacity. `:full` means
   that they've reached it, and `:no_replacement` that no frame is free. If `wear_out` ends, no
   capacity is left and nothing is stored. It has no panic but that of a write.
@@ -101,13 +105,14 @@ Only tested:
 - That `Device.new` draws normal endurances with the mean, the deviation and the seed that were asked
   for, and that each cell's count starts at its endurance. The tests flip cells and spares until they
   stick, and measure what they lasted.
-- That `wear_out` ends, writes every page in turn, and follows its seed.
+- That `wear_out` ends, writes every page in turn, and follows its seed, and that its data is
+  independent of the endurances.
 - The choices that decide how long a device lasts: which cell gets a spare, that a patch mends it,
   which free frame a write takes, and that a write wears nothing else. The proofs would allow a device
   that wore out too soon, or too late. So tests/model.tests compares whole lives with a plain model.
 - What `inspect()` says of each page, and the write at which the history dates a change.
 - That making a device, `history()` and `inspect()` don't panic.
-- The charts and the demo.
+- The charts, the demo, and that a program can import the package with no grants (test/importer.sh).
 
 tests/rules.tests also checks the pairing, the contents and each page's use after every step of many
 small devices' lives.
@@ -128,3 +133,6 @@ life, whose time is in proportion to them.
 By the end of a life, every two unpaired pages have been compared, so that cost grows with the square
 of the number of pages. It's 1% of the time for 4,096 pages of 4 KiB, but most of it for 40,000 pages
 of 512 bytes at an endurance of 100, which take 33 s.
+
+A write also visits each spare that its page has used, and does so again for each new spare that fails.
+That's meant for a few spares: 6,000 for each page run well, but 100,000 dead ones take seconds a page.
