@@ -1,18 +1,11 @@
 # Notes
 
 ## Open questions
-- **May a write go to a different place each time?** The spec doesn't say. Here it always does,
-  since a write in place can't be undone: more cells may stick while the old bytes are put back. The
-  price is one page of capacity, and wear that is spread more evenly than writes in place would
-  spread it.
-- **How hard should a write look for a replacement?** It tries every free page and every two
-  unpaired pages. It doesn't split a working pair to match the halves with others, so late in a life
-  the charts understate what pairing can do. At one point the demo's device has 100 pairs, where the
-  best matching of the same faults has 124. Reaching that would mean moving stored data.
-- **Does the layer's own bookkeeping wear?** Here it doesn't. Pointers, fault bitmaps and the page
-  table are taken to be reliable. Spare cells do wear.
-- **Should a chart show part of a history?** It expects a whole one. Given a later part, it draws the
-  first census from write 0, where it could leave that stretch blank.
+- **Should a workload retry the page that was refused?** The ticket says only that it goes on. While
+  it's first writing each page in order, it does retry, so that it skips none. After that it draws a
+  page afresh, from those that are left.
+- **Should the demo's SVG and CSV give the costs too?** The ticket puts the table under the text chart.
+  So those files show the workload's lives, and have no table.
 
 ## Rules that must always hold
 1. Two pages are paired only if no byte position is faulty in both.
@@ -22,17 +15,32 @@
 5. An overwrite isn't refused while there is a free page, or two unpaired pages that fit together.
 6. No physical page is lost, and the census, the history and the charts count them truly.
 7. Cells last as long as I asked, since every lifetime that I report rests on that.
+8. A move, completed or abandoned, never changes what any page reads, or whether my write was
+   acknowledged.
+9. Leveling tries at most one move for every N acknowledged writes.
+10. The costs count every physical write, and the pages' own counts add up to the total.
 
 ## Other rules
+- A write looks for a replacement in every free page and every two unpaired pages. It doesn't split a
+  working pair, so late in a life the charts understate what the best matching could do.
+- Pointers, fault bitmaps and the page table don't wear. Spare cells do.
+- A chart expects a whole history. Given a later part, it draws the first census from write 0.
 - A worn cell counts as faulty only once a write has tried to flip it. So capacity is what's known so
   far, and one write can lower it by many pages.
-- A refused write can still wear, and damage, the free pages that it tried.
-- Stored pages can outnumber the capacity by one, after the last free frame is lost. They all stay
-  readable, and writes are refused until one is discarded.
+- A refused write or an abandoned move can still wear, and damage, the free pages that it tried.
+- Stored pages can outnumber the capacity by one, after a write or a move loses the last free frame.
+  They all stay readable, and writes are refused until one is discarded.
 - Capacity can rise, when both pages of a split pair find partners.
 - A page is never retired for its number of faults. It waits for a partner for as long as it takes.
 - The history dates a change by the writes that were acknowledged before the one that found it. So
-  two entries can have the same count of writes.
+  two entries can have the same count of writes. What a move finds is dated by all the writes so far,
+  including the one just before it.
+- For leveling, a page that was written is older than the one that was moved right after that write.
+- A page whose move was abandoned, or whose overwrite was refused, keeps its age.
+- A workload's hot pages are the first H of those that it has left. Its first refusal is counted from
+  the device's first write, even if that came before the workload.
+- The demo runs a workload if any of its four options is given, even with its default value. Only the
+  fourth design levels.
 - `wear_out` overwrites whatever was stored, and leaves nothing stored.
 - A workload may use the device's own seed. Its data is still independent of the endurances.
 - A chart gives each of its first 24 series its own look. Any more are drawn as `?`, or in gray.
