@@ -60,7 +60,8 @@ fn main() {
 | `discard(page)` | Forgets a page. This is how you make room after a refused write. |
 | `wear_out(seed)` | Overwrites the pages in turn with random bytes until no capacity is left. At each refusal, it gives up the last page and tries again. |
 | `census()`, `history()` | Count single pages, pairs and unpaired pages, now or at each change. A census has a `capacity()`. |
-| `inspect()` | Lists each physical page's faults, spares, partner and logical page. |
+| `costs()` | Counts the physical page writes. Each try counts once for a single page and twice for a pair, whether it holds or fails. |
+| `inspect()` | Lists each physical page's faults, spares, partner, logical page and physical writes. |
 | `chart.text`, `chart.svg`, `chart.csv_table` | Show the histories of one or more devices. |
 
 ## How it works
@@ -83,7 +84,7 @@ Proved, for a device of any size, with any endurances, as long as memory doesn't
   change it. After a refused write every page reads as it did before. One with a bad page number or
   size changes nothing at all.
 - **No hang or panic.** A read, a write or a discard always ends, and doesn't panic. The one
-  exception is a device that has already acknowledged 2^56 writes, which panics at the next.
+  exception is a device that has already made 2^56 physical writes, which panics at the next.
 - **Pairing.** No byte position is marked faulty in both pages of a pair. With pairing on, no two
   unpaired pages fit together. A damaged page takes the first page in the waiting line that it fits,
   or else joins the end of the line.

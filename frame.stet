@@ -24,9 +24,9 @@ pub spec fn Frame.has_size(self, size: Int) -> Bool {
   }
 }
 
-pub spec fn Frame.is_pair(self) -> Bool { self is :pair(_, _) }
+pub fn Frame.is_pair(self) -> Bool { self is :pair(_, _) }
 
-pub spec fn Frame.page_count(self) -> Int {
+pub fn Frame.page_count(self) -> Size {
   if @is_pair() { 2 } else { 1 }
 }
 
@@ -35,6 +35,14 @@ pub spec fn Frame.count_of(self, number: Int) -> Int {
   match self {
     :single(page) => Int(page.number == number)
     :pair(primary, backup) => Int(primary.number == number) + Int(backup.number == number)
+  }
+}
+
+// The sum of its pages' own counts of writes.
+pub spec fn Frame.page_writes(self) -> Int {
+  match self {
+    :single(page) => page.writes
+    :pair(primary, backup) => primary.writes + backup.writes
   }
 }
 
@@ -88,6 +96,7 @@ pub fn Frame.write(edit self, contents: [u8]) {
   claim @has_size(contents.size)
   claim if @is_sound() { @read() == contents }
   claim @is_pair() == (old self).is_pair()
+  claim @page_writes() == (old self).page_writes() + if @is_pair() { 2 } else { 1 }
   claim every number: Size { @count_of(number) == (old self).count_of(number) }
   claim if (old self).is_sound() and not @is_sound() { @repairs_left() < (old self).repairs_left() }
 

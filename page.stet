@@ -1,6 +1,7 @@
 // A physical page, which verifies its writes and patches stuck cells while it has spares.
 
 import ./cells { Cell, CellArray, Endurance }
+import ./counts { too_many_writes }
 import ./fault_map { FaultMap }
 
 // A pointer to a stuck cell, and the spare cell that stands in for it.
@@ -15,6 +16,7 @@ pub unique type Page {
   // When a spare sticks too, a later patch of the same cell overrides it.
   patches: List<Patch>,
   unused_spares: Deque<Cell>,
+  pub readonly writes: Size = 0,
 }
   claim @faults.covers(@cells.bytes.size)
   claim every patch in @patches { patch.position < @cells.bytes.size }
@@ -30,6 +32,9 @@ pub unique type Page {
   // No spare is lost or gained.
   claim every pub method { @spare_cells() == (old self).spare_cells() }
 
+  // No cell wears in a call that isn't counted as a write.
+  claim every pub method { identical(self, old self) or @writes == old @writes + 1 }
+
 pub spec fn Page.spare_cells(self) -> Int { @patches.size + @unused_spares.size }
 
 // The spare cells are numbered after the `size * 8` cells that hold data.
@@ -39,7 +44,7 @@ pub fn Page.new(
   spare_cells: Size,
   endurance_of: fn(Size) -> Endurance,
 ) -> Page {
-  claim result.spare_cells() == spare_cells
+  claim result.spare_cells() == spare_cells and result.writes == 0
 
   cells = CellArray.new(size, endurance_of)
   spares = List.filled_by(spare_cells, spare => Cell.new(endurance_of(size * 8 + spare)))
@@ -80,9 +85,10 @@ spec fn patched(byte: u8, position: Int, patches: [Patch]) -> u8 {
 // Writes and verifies `contents`. Afterward, each byte either reads back right or is in `faults`.
 pub fn Page.write(edit self, contents: [u8]) {
   require contents.size == @size()
-  claim never panics
+  claim never panics except [too_many_writes]
   claim terminates
   claim @number == old @number and @size() == contents.size
+  claim @writes == old @writes + 1
   claim every position, byte in contents { @faults.has(position) or @read()[position] == byte }
 
   // No byte is marked without cause, and no fault is forgotten.
@@ -93,6 +99,7 @@ pub fn Page.write(edit self, contents: [u8]) {
   claim @repairs_left() <= (old self).repairs_left()
   claim identical(@faults, old @faults) or @repairs_left() < (old self).repairs_left()
 
+  @writes = counts.plus(@writes, 1)
   @cells.write(contents)
   for edit patch in @patches { patch.write(contents) }
 

@@ -5,6 +5,7 @@ pub module
 
 import random
 import ./cells
+import ./counts { too_many_writes }
 import ./frame { Frame }
 import ./page { Page }
 import ./pool { Pool }
@@ -53,7 +54,13 @@ pub data PageReport {
   role: Role,
   logical_page: Size?,  // the page that it serves, if any
   spares_used: Size,
-  faulty_bytes: List<Size>,  // the positions that couldn't be patched, in ascending order
+  faulty_bytes: List<Size>,   // the positions that couldn't be patched, in ascending order
+  physical_writes: Size = 0,  // the tries that were made on it, whether they held or failed
+}
+
+// What the device has done so far to store its pages.
+pub data Costs {
+  physical_writes: Size,  // Each try counts once for a single page, and twice for a pair.
 }
 
 // What the physical pages were doing after some number of acknowledged writes.
@@ -86,6 +93,10 @@ pub type Device {
   claim @pool.pair_count == @pairs()
   claim @single_pages() + 2 * @pairs() + @pool.unpaired.size == @config.physical_pages
 
+  // The pages' own counts of writes add up to the total.
+  claim @pool.physical_writes
+    == @pool.page_writes() + @frames.sum(entry => entry?.page_writes() else 0)
+
   // Every census in the history accounts for all the pages, and they're in order of time.
   claim every census in @changes {
     census.physical_pages() == @config.physical_pages and census.writes <= @writes
@@ -106,6 +117,7 @@ spec fn Device.is_recorded(self) -> Bool {
 spec fn Device.is_new(self, config: Config) -> Bool {
   @config == config
     and @writes == 0
+    and @pool.physical_writes == 0
     and @is_recorded()
     and @pool.free.size == config.physical_pages
     and @pool.has_only_singles_with(config.spare_cells)
@@ -157,6 +169,7 @@ pub fn Device.with_endurances(config: Config, endurance_of: fn(Size, Size) -> En
   for number in 0..config.physical_pages {
     invariant pool.free.size == number and pool.pair_count == 0 and pool.unpaired.is_empty()
     invariant every other: Size { pool.count_of(other) == Int(other < number) }
+    invariant pool.physical_writes == 0 and pool.page_writes() == 0
 
     pool.add(
       Page.new(number, config.page_size, config.spare_cells, cell => endurance_of(number, cell))
@@ -226,10 +239,8 @@ pub fn Device.write(edit self, page: Int, contents: [u8]) fails DeviceError {
 
   if replace(edit @frames[page], frame) is some(earlier) { @pool.release(earlier) }
   @record_census()
-  @writes = Size.of(@writes + 1) else too_many_writes()
+  @writes = counts.plus(@writes, 1)
 }
-
-fn too_many_writes() -> never { panic("the device can't count more than 2^56 writes") }
 
 // Forgets a logical page, if it's stored, so that its physical pages can serve others.
 pub fn Device.discard(edit self, page: Int) fails DeviceError {
@@ -237,7 +248,7 @@ pub fn Device.discard(edit self, page: Int) fails DeviceError {
   claim never panics
   claim succeeds == (0 <= page < @logical_pages())
   claim if succeeds { @read(page) is none }
-  claim @census() == (old self).census()
+  claim @census() == (old self).census() and @costs() == (old self).costs()
   claim @logical_pages() == (old self).logical_pages()
   claim every other in 0..@logical_pages() {
     other == page or @read(other) == (old self).read(other)
@@ -289,6 +300,8 @@ pub fn Device.census(self) -> Census {
   Census { writes: @writes, single_pages, pairs, unpaired_pages }
 }
 
+pub fn Device.costs(self) -> Costs { Costs { physical_writes: @pool.physical_writes } }
+
 // The device's life so far: its first census, one for each change, and the present one.
 pub fn Device.history(self) -> List<Census> {
   claim @changes.is_prefix_of(result) and result.last() == @census()
@@ -312,6 +325,7 @@ pub fn Device.inspect(self) -> List<PageReport> {
   }
 
   claim every i in 1..result.size { result[i - 1].number <= result[i].number }
+  claim writes_in(result) == @costs().physical_writes
 
   var reports = @pool.unpaired.map(page => report_page(page, :unpaired, none))
   spec waiting = reports
@@ -322,6 +336,9 @@ pub fn Device.inspect(self) -> List<PageReport> {
           + @pool.free.items()[..done].sum(free => free.count_of(number))
     }
 
+    invariant writes_in(reports)
+      == writes_in(waiting) + @pool.free.items()[..done].sum(free => free.page_writes())
+
     reports.append(report_frame(frame, none))
   }
 
@@ -331,6 +348,9 @@ pub fn Device.inspect(self) -> List<PageReport> {
         == @pool.count_of(number)
           + @frames[..logical_page].sum(held => held?.count_of(number) else 0)
     }
+
+    invariant writes_in(reports)
+      == @pool.page_writes() + @frames[..logical_page].sum(held => held?.page_writes() else 0)
 
     if entry is some(frame) { reports.append(report_frame(frame, logical_page)) }
   }
@@ -343,8 +363,11 @@ spec fn reports_on(reports: [PageReport], number: Int) -> Int {
   reports.count(report => report.number == number)
 }
 
+spec fn writes_in(reports: [PageReport]) -> Int { reports.sum(report => report.physical_writes) }
+
 fn report_frame(frame: Frame, logical_page: Size?) -> List<PageReport> {
   claim every number: Size { reports_on(result, number) == frame.count_of(number) }
+  claim writes_in(result) == frame.page_writes()
 
   match frame {
     :single(page) => [report_page(page, :single, logical_page)]
@@ -362,6 +385,7 @@ fn report_page(page: Page, role: Role, logical_page: Size?) -> PageReport {
     logical_page,
     spares_used: page.spares_used(),
     faulty_bytes: page.faults.positions(),
+    physical_writes: page.writes,
   }
 }
 

@@ -64,6 +64,33 @@ test "earlier contents survive in cells that could never be flipped back" {
   expect device.read(0) == [0x3c]
 }
 
+test "each try counts once for a single page and twice for a pair, whether it holds or fails" {
+  // Page 0 has a dead first byte, and page 1 a dead second byte. Page 2 is dead throughout.
+  config = Config { physical_pages: 3, page_size: 2, spare_cells: 0 }
+  var device =
+    Device.with_endurances(config, (page, cell) => if page == 1 - cell / 8 { 9 } else { 0 })
+  expect device.costs().physical_writes == 0
+
+  // This holds on page 0, and its overwrite fails on pages 1 and 2.
+  device.write(0, [0, 0])
+  expect device.write(0, [1, 1]) fails :no_replacement
+  expect device.inspect().map(page => page.physical_writes) == [1, 1, 1]
+  expect device.costs().physical_writes == 3
+
+  // With a healthy page 2, a write fails on pages 0 and 1, and its overwrite holds on their pair.
+  device = Device.with_endurances(config, (page, cell) => if page == cell / 8 { 0 } else { 9 })
+  for _ in 0..2 { device.write(0, [1, 1]) }
+  expect device.inspect().map(page => page.physical_writes) == [2, 2, 1]
+  expect device.costs().physical_writes == 5
+}
+
+test "a write counts once, however many cells it has to patch" {
+  config = Config { physical_pages: 2, page_size: 1, spare_cells: 8 }
+  var device = Device.with_endurances(config, (_, cell) => if cell < 8 { 0 } else { 9 })
+  device.write(0, [0xff])
+  expect device.inspect()[0].spares_used == 8 and device.costs().physical_writes == 1
+}
+
 // Takes the next free page out of a new device. Storing zeros flips no cell, so it isn't worn.
 fn Device.take_page(edit self) -> Page {
   frame = @pool.store(List.filled(@config.page_size, u8(0)), 0) else panic("a page is free")

@@ -1,5 +1,6 @@
 // The pages that hold no data, and the matching of damaged ones into pairs.
 
+import ./counts { too_many_writes }
 import ./frame { Frame }
 import ./page { Page }
 
@@ -13,6 +14,8 @@ pub type Pool {
   pub readonly unpaired: List<Page> = [],
   // This includes the pairs that have left the pool to hold data.
   pub readonly pair_count: Size = 0,
+  // Every write to a physical page, wherever that page is now.
+  pub readonly physical_writes: Size = 0,
 }
   claim every frame in @free { frame.is_sound() and frame.has_size(@page_size) }
   claim every page in @unpaired { page.size() == @page_size }
@@ -42,6 +45,14 @@ pub spec fn Pool.count_of(self, number: Int) -> Int {
   @free.items().sum(frame => frame.count_of(number))
     + @unpaired.count(page => page.number == number)
 }
+
+// The sum of its pages' own counts of writes.
+pub spec fn Pool.page_writes(self) -> Int {
+  @free.items().sum(frame => frame.page_writes()) + @unpaired.sum(page => page.writes)
+}
+
+// The writes that were made to pages that are now outside the pool.
+pub spec fn Pool.lent_writes(self) -> Int { @physical_writes - @page_writes() }
 
 pub spec fn Pool.has_only_singles_with(self, spare_cells: Int) -> Bool {
   every frame in @free { frame is :single(page) and page.spare_cells() == spare_cells }
@@ -76,6 +87,7 @@ pub fn Pool.add(edit self, take page: Page) {
 
   claim @page_count() == (old self).page_count() + 1
   claim @repairs_left() == (old self).repairs_left() + added.repairs_left()
+  claim @page_writes() == (old self).page_writes() + added.writes
   claim @lent_pairs() == (old self).lent_pairs()
   claim every number: Size {
     @count_of(number) == (old self).count_of(number) + Int(added.number == number)
@@ -103,6 +115,7 @@ pub fn Pool.release(edit self, take frame: Frame) {
   claim if (old frame).is_sound() { identical(@free.items(), old @free.items() + [old frame]) }
   claim @page_count() == (old self).page_count() + (old frame).page_count()
   claim @repairs_left() == (old self).repairs_left() + (old frame).repairs_left()
+  claim @page_writes() == (old self).page_writes() + (old frame).page_writes()
   claim @lent_pairs() == (old self).lent_pairs() - Int((old frame).is_pair())
   claim every number: Size {
     @count_of(number) == (old self).count_of(number) + (old frame).count_of(number)
@@ -128,7 +141,7 @@ pub fn Pool.release(edit self, take frame: Frame) {
 pub fn Pool.store(edit self, contents: [u8], reserve: Size) -> Frame? {
   require contents.size == @page_size
   proved require @can_count(0)
-  claim never panics
+  claim never panics except [too_many_writes]
   claim terminates
   claim if result is some(frame) {
     frame.is_sound() and frame.has_size(@page_size) and frame.read() == contents
@@ -143,15 +156,21 @@ pub fn Pool.store(edit self, contents: [u8], reserve: Size) -> Frame? {
     @count_of(number) + (result?.count_of(number) else 0) == (old self).count_of(number)
   }
 
+  // The total rises by just as much as the pages' own counts do.
+  claim @lent_writes() == (old self).lent_writes() + (result?.page_writes() else 0)
+  claim @physical_writes >= old @physical_writes + (result?.page_count() else 0)
+
   while @free.size > reserve {
     invariant @page_count() == (old self).page_count() and @lent_pairs() == (old self).lent_pairs()
     invariant every number: Size { @count_of(number) == (old self).count_of(number) }
+    invariant @lent_writes() == (old self).lent_writes()
 
     // A failed pair can come back as two, so the number of free frames needn't fall.
     decreases @repairs_left()
 
     var frame = @free.pop_front() else panic("there are more free frames than the reserve")
     frame.write(contents)
+    @physical_writes = counts.plus(@physical_writes, frame.page_count())
     if frame.is_sound() { return frame }
     @release(frame)
   }

@@ -2,7 +2,7 @@
 // let a device use its spares or choose its pages differently, which changes every lifetime.
 // The model shares no logic with the package.
 
-import pagepair { Census, Config, Device, PageReport }
+import pagepair { Census, Config, Costs, Device, PageReport }
 import random
 
 type PlainCell { bit: Bool = false, flips_left: Int }
@@ -11,6 +11,7 @@ type PlainPage {
   cells: List<PlainCell>,  // A spare simply takes the place of the cell that it patches.
   spares: List<PlainCell>,
   faults: List<Size> = [],
+  writes: Size = 0,
 }
 
 // A frame is the numbers of its one or two pages.
@@ -42,6 +43,7 @@ fn PlainPage.write_byte(edit self, contents: [u8], position: Int) -> Int? {
 
 // Each round gives one spare to each byte that is still wrong, and the next round tries it.
 fn PlainPage.write(edit self, contents: [u8]) {
+  @writes += 1
   rounds = @spares.size + 1
   for _ in 0..rounds {
     for position in 0..contents.size {
@@ -124,8 +126,11 @@ fn Model.report(self, number: Size) -> PageReport {
     logical_page: entries.first_where(entry => entry.value.has(number))?.key,
     spares_used: @config.spare_cells - @pages[number].spares.size,
     faulty_bytes: @pages[number].faults.sorted(),
+    physical_writes: @pages[number].writes,
   }
 }
+
+fn Model.costs(self) -> Costs { Costs { physical_writes: @pages.sum(page => page.writes) } }
 
 // Takes the same random steps on a device and on the model, and returns the device's history.
 fn compare(config: Config, mean: Int, seed: Int, steps: Size) -> List<Census> {
@@ -160,6 +165,7 @@ fn compare(config: Config, mean: Int, seed: Int, steps: Size) -> List<Census> {
 
     now = model.census(writes)
     expect device.census() == now
+    expect device.costs() == model.costs()
     expect device.history() == if changes.last() == now { changes } else { changes + [now] }
     expect device.inspect() == List.filled_by(config.physical_pages, number => model.report(number))
   }

@@ -77,6 +77,7 @@ fn exercise(config: Config, wear: Wear, steps: Size) -> Int {
     expect_sound_pairing(pages, config)
     expect_contents(device, pages, written)
     expect_census(device, pages)
+    expect device.costs().physical_writes == pages.sum(page => page.physical_writes)
     for page in pages {
       :paired(partner) = page.role else continue
       if partners.get(page.number) is some(earlier) and earlier != partner { rematches += 1 }
