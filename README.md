@@ -60,9 +60,20 @@ fn main() {
 | `discard(page)` | Forgets a page. This is how you make room after a refused write. |
 | `wear_out(seed)` | Overwrites the pages in turn with random bytes until no capacity is left. At each refusal, it gives up the last page and tries again. |
 | `census()`, `history()` | Count single pages, pairs and unpaired pages, now or at each change. A census has a `capacity()`. |
-| `costs()` | Counts the physical page writes. Each try counts once for a single page and twice for a pair, whether it holds or fails. |
+| `costs()` | Counts the completed moves, the abandoned moves and the physical page writes. Each try counts once for a single page and twice for a pair, whether it's for a write or a move, and whether it holds or fails. |
 | `inspect()` | Lists each physical page's faults, spares, partner, logical page and physical writes. |
 | `chart.text`, `chart.svg`, `chart.csv_table` | Show the histories of one or more devices. |
+
+### Leveling
+Data that nobody rewrites never moves, so hot pages burn out the few free frames. To level the wear,
+give the `Config` a `leveling_interval` of N. The default, 0, turns leveling off.
+- Right after every Nth acknowledged write, the device considers the stored page that was put in its
+  frame longest ago, by a write or a move. It moves that page if at least as many writes have been
+  acknowledged since then as there are physical pages.
+- A move works just like an overwrite with the same contents, so a full device levels too. But it
+  isn't an acknowledged write.
+- If no frame holds the contents, the move is abandoned, and the page stays where it was. The write
+  before it is still acknowledged, but no frame is free, so the next is refused until you discard a page.
 
 ## How it works
 - **cells.stet:** A cell can flip a set number of times, and then sticks at its last value.
@@ -73,6 +84,8 @@ fn main() {
   get every write.
 - **pool.stet:** A damaged page is paired with the longest-waiting page that it fits. A pair whose
   faults come to meet is split, and both pages are matched afresh.
+- **ages.stet:** For leveling, the stored pages are linked in the order that they were put in their
+  frames, so finding the oldest takes no search.
 - **pagepair.stet:** A write goes to a free frame, and the old one is released only once the new one
   is verified. One frame is kept free for that, so n physical pages hold at most n - 1 logical ones.
 
@@ -96,8 +109,8 @@ Proved, for a device of any size, with any endurances, as long as memory doesn't
   write adds to its count of writes only if it's acknowledged. A discard changes no count.
   `history()` misses no change that a call leaves behind, is in order, and ends at the present.
   `inspect()` lists each page once, in order.
-- **Capacity.** After an acknowledged write, the stored pages are within the capacity. `:full` means
-  that they've reached it, and `:no_replacement` that no frame is free. If `wear_out` ends, no
+- **Capacity.** After an acknowledged write, the stored pages are within the capacity, or one over it
+  if that write's move was abandoned. `:full` means that they've reached it, and `:no_replacement` that no frame is free. If `wear_out` ends, no
   capacity is left and nothing is stored. It has no panic but that of a write.
 - **Wear.** A cell that's written takes the new bit unless its count of flips left is 0. That count
   falls by one at each flip, and at no other write. This covers the vector code.

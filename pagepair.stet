@@ -4,6 +4,7 @@
 pub module
 
 import random
+import ./ages { Ages }
 import ./cells
 import ./counts { too_many_writes }
 import ./frame { Frame }
@@ -23,6 +24,8 @@ pub data Config {
   page_size: PageSize = 4096,  // in bytes
   spare_cells: Size = 6,       // for each page
   pairs_pages: Bool = true,    // If false, a page is lost at its first fault that can't be patched.
+  // After every so many acknowledged writes, the oldest page may be moved. 0 turns that off.
+  leveling_interval: Size = 0,
 }
 
 // How many flips the cells last, as a normal distribution. A cell that draws 0 or less can never
@@ -58,8 +61,10 @@ pub data PageReport {
   physical_writes: Size = 0,  // the tries that were made on it, whether they held or failed
 }
 
-// What the device has done so far to store its pages.
+// What the device has done so far to store its pages and to level their wear.
 pub data Costs {
+  completed_moves: Size,
+  abandoned_moves: Size,  // These found no frame that would hold the page.
   physical_writes: Size,  // Each try counts once for a single page, and twice for a pair.
 }
 
@@ -76,8 +81,11 @@ pub type Device {
   // The frame that holds each logical page, if that page is stored.
   frames: List<Frame?>,
   pool: Pool,
+  ages: Ages,
   writes: Size = 0,
-  // The census at the start, and at each write that changed how the pages are used.
+  completed_moves: Size = 0,
+  abandoned_moves: Size = 0,
+  // The census at the start, and at each write or move that changed how the pages are used.
   changes: List<Census>,
 }
   claim @pool.page_size == @config.page_size and @pool.pairs_pages == @config.pairs_pages
@@ -97,6 +105,16 @@ pub type Device {
   claim @pool.physical_writes
     == @pool.page_writes() + @frames.sum(entry => entry?.page_writes() else 0)
 
+  // A device that levels knows the age of each stored page. One that doesn't spends no time on
+  // them.
+  claim @ages.size() == @frames.size
+  claim every page, entry in @frames {
+    (@ages.since(page) is not none) == (@levels() and entry is not none)
+  }
+
+  // Leveling tries at most one move in each interval.
+  claim @tried_moves() <= @intervals()
+
   // Every census in the history accounts for all the pages, and they're in order of time.
   claim every census in @changes {
     census.physical_pages() == @config.physical_pages and census.writes <= @writes
@@ -111,6 +129,15 @@ pub type Device {
 
 spec fn Device.is_recorded(self) -> Bool {
   @changes.last() is some(last) and last.single_pages == @single_pages() and last.pairs == @pairs()
+}
+
+fn Device.levels(self) -> Bool { @config.leveling_interval > 0 }
+
+spec fn Device.tried_moves(self) -> Int { @completed_moves + @abandoned_moves }
+
+// How many whole leveling intervals have passed.
+spec fn Device.intervals(self) -> Int {
+  if @config.leveling_interval == 0 { 0 } else { @writes / @config.leveling_interval }
 }
 
 // Whether the device is the one that was asked for, with every page free and all of its spares.
@@ -178,7 +205,7 @@ pub fn Device.with_endurances(config: Config, endurance_of: fn(Size, Size) -> En
 
   frames: List<Frame?> = List.filled_by(config.physical_pages - 1, _ => none)
   start = Census { writes: 0, single_pages: config.physical_pages, pairs: 0, unpaired_pages: 0 }
-  Device { config, frames, pool, changes: [start] }
+  Device { config, frames, pool, ages: Ages.new(frames.size), changes: [start] }
 }
 
 // Logical pages are numbered from 0 to just below this. Wear limits how many of them can be stored
@@ -195,7 +222,8 @@ pub fn Device.read(self, page: Int) -> List<u8>? fails DeviceError {
   if @frames[page] is some(frame) { frame.read() } else { none }
 }
 
-// Stores a whole logical page. If this fails, every page reads as it did before.
+// Stores a whole logical page. If this fails, every page reads as it did before. If it succeeds,
+// leveling may then move a page.
 pub fn Device.write(edit self, page: Int, contents: [u8]) fails DeviceError {
   claim terminates
   claim never panics except [too_many_writes]
@@ -211,8 +239,17 @@ pub fn Device.write(edit self, page: Int, contents: [u8]) fails DeviceError {
   // A caller's mistake wears nothing.
   claim if fails :no_such_page | :wrong_size { identical(self, old self) }
 
+  // A move is tried only right after the acknowledged write that ends an interval.
+  claim @completed_moves >= old @completed_moves and @abandoned_moves >= old @abandoned_moves
+  claim @tried_moves() - (old self).tried_moves() <= @intervals() - (old self).intervals()
+
   // The capacity that the charts show is what a caller can really store.
-  claim if succeeds { @stored_pages() <= @census().capacity() }
+  claim if @abandoned_moves > old @abandoned_moves {
+    succeeds and @stored_pages() == @census().capacity() + 1
+  } else if succeeds {
+    @stored_pages() <= @census().capacity()
+  }
+
   claim if fails :full { @stored_pages() >= @census().capacity() }
   claim if fails :no_replacement { @stored_pages() == @census().capacity() + 1 }
 
@@ -229,17 +266,46 @@ pub fn Device.write(edit self, page: Int, contents: [u8]) fails DeviceError {
   @check_number(page)
   if contents.size != @config.page_size { fail :wrong_size }
 
+  if not @place(page, contents, since: @writes + 1) {
+    fail if @frames[page] is none { :full } else { :no_replacement }
+  }
+
+  @writes = counts.plus(@writes, 1)
+  if @levels() and @writes % @config.leveling_interval == 0 { @level() }
+}
+
+// Puts contents in a free frame for a write or a move, and returns whether any frame held them. The
+// page's age is then counted from `since` acknowledged writes.
+fn Device.place(edit self, page: Size, contents: [u8], since: Int) -> Bool {
+  proved require page < @frames.size and contents.size == @config.page_size
+
   // Never write in place. That couldn't be undone, since more cells may stick while the old bytes
   // are put back. So a new page has to leave a frame free, or no page could be overwritten.
-  is_new = @frames[page] is none
-  frame = @pool.store(contents, reserve: if is_new { 1 } else { 0 }) else {
+  frame = @pool.store(contents, reserve: if @frames[page] is none { 1 } else { 0 }) else {
     @record_census()
-    fail if is_new { :full } else { :no_replacement }
+    return false
   }
 
   if replace(edit @frames[page], frame) is some(earlier) { @pool.release(earlier) }
+  if @levels() { @ages.renew(page, since) }
   @record_census()
-  @writes = counts.plus(@writes, 1)
+  true
+}
+
+// Moves the oldest page, so that its frame takes a share of the wear. A page that's younger than
+// one write for each physical page is left alone.
+fn Device.level(edit self) {
+  proved require @tried_moves() < @intervals()
+
+  (page, since) = @ages.oldest() else return
+  if since > @writes - @config.physical_pages { return }
+
+  frame = @frames[page] else panic("only stored pages have an age")
+  if @place(page, frame.read(), since: @writes) {
+    @completed_moves += 1
+  } else {
+    @abandoned_moves += 1
+  }
 }
 
 // Forgets a logical page, if it's stored, so that its physical pages can serve others.
@@ -260,6 +326,7 @@ pub fn Device.discard(edit self, page: Int) fails DeviceError {
 
 fn Device.forget(edit self, page: Int) {
   if @frames[page].take() is some(frame) { @pool.release(frame) }
+  @ages.remove(page)
 }
 
 // Ages the device until it can't hold a single page. It overwrites the logical pages in turn with
@@ -300,7 +367,13 @@ pub fn Device.census(self) -> Census {
   Census { writes: @writes, single_pages, pairs, unpaired_pages }
 }
 
-pub fn Device.costs(self) -> Costs { Costs { physical_writes: @pool.physical_writes } }
+pub fn Device.costs(self) -> Costs {
+  Costs {
+    completed_moves: @completed_moves,
+    abandoned_moves: @abandoned_moves,
+    physical_writes: @pool.physical_writes,
+  }
+}
 
 // The device's life so far: its first census, one for each change, and the present one.
 pub fn Device.history(self) -> List<Census> {

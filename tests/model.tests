@@ -1,6 +1,6 @@
-// Compares a device with a slow, plain model of README.md's "How it works". The rules alone would
-// let a device use its spares or choose its pages differently, which changes every lifetime.
-// The model shares no logic with the package.
+// Compares a device with a slow, plain model of README.md's "How it works" and "Leveling". The
+// rules alone would let a device use its spares or choose its pages differently, which changes
+// every lifetime. The model shares no logic with the package.
 
 import pagepair { Census, Config, Costs, Device, PageReport }
 import random
@@ -21,7 +21,12 @@ type Model {
   free: List<List<Size>>,
   waiting: List<Size> = [],
   stored: Map<Size, List<Size>> = Map(),
+  placements: List<Placement> = [],  // every one that was ever made, in order
+  completed_moves: Size = 0,
+  abandoned_moves: Size = 0,
 }
+
+type Placement { logical_page: Size, contents: List<u8>, writes: Size }
 
 fn bit_of(contents: [u8], cell: Int) -> Bool { ((contents[cell / 8] >> (cell % 8)) & 1) == 1 }
 
@@ -86,14 +91,15 @@ fn Model.discard(edit self, logical_page: Size) {
   if @stored.swap_remove(logical_page) is some(frame) { @free.push(frame) }
 }
 
-// Returns whether the write was acknowledged.
-fn Model.write(edit self, logical_page: Size, contents: [u8]) -> Bool {
+// Returns whether a frame held the contents. If so, `writes` have been acknowledged by then.
+fn Model.write(edit self, logical_page: Size, contents: [u8], writes: Size) -> Bool {
   while @free.size >= if @stored.has(logical_page) { 1 } else { 2 } {
     frame = @free.remove(0)
     for page in frame { @pages[page].write(contents) }
     if @works(frame) {
       @discard(logical_page)
       @stored[logical_page] = frame
+      @placements.push(Placement { logical_page, contents, writes })
       return true
     }
 
@@ -101,6 +107,23 @@ fn Model.write(edit self, logical_page: Size, contents: [u8]) -> Bool {
   }
 
   false
+}
+
+fn Model.last_placement(self, logical_page: Size) -> Int {
+  @placements.find_last_where(placement => placement.logical_page == logical_page)
+    else panic("the page is stored")
+}
+
+// What happens right after this many writes have been acknowledged.
+fn Model.level(edit self, writes: Size) {
+  if @config.leveling_interval == 0 or writes % @config.leveling_interval != 0 { return }
+  oldest = @placements[@stored.keys().map(page => @last_placement(page)).sorted()[0]]
+  if writes - oldest.writes < @config.physical_pages { return }
+  if @write(oldest.logical_page, oldest.contents, writes) {
+    @completed_moves += 1
+  } else {
+    @abandoned_moves += 1
+  }
 }
 
 fn Model.census(self, writes: Size) -> Census {
@@ -130,10 +153,16 @@ fn Model.report(self, number: Size) -> PageReport {
   }
 }
 
-fn Model.costs(self) -> Costs { Costs { physical_writes: @pages.sum(page => page.writes) } }
+fn Model.costs(self) -> Costs {
+  Costs {
+    completed_moves: @completed_moves,
+    abandoned_moves: @abandoned_moves,
+    physical_writes: @pages.sum(page => page.writes),
+  }
+}
 
-// Takes the same random steps on a device and on the model, and returns the device's history.
-fn compare(config: Config, mean: Int, seed: Int, steps: Size) -> List<Census> {
+// Takes the same random steps on a device and on the model, and returns the device.
+fn compare(config: Config, mean: Int, seed: Int, steps: Size) -> Device {
   var rng = random.new(seed)
   endurances = List.filled_by(config.physical_pages, _ => {
     List.filled_by(
@@ -153,11 +182,14 @@ fn compare(config: Config, mean: Int, seed: Int, steps: Size) -> List<Census> {
     } else {
       contents = rng.bytes(config.page_size)
       before = model.census(writes)
-      is_acknowledged = model.write(page, contents)
+      is_acknowledged = model.write(page, contents, writes + 1)
       if model.census(writes) != before { changes.push(model.census(writes)) }
       if is_acknowledged {
         expect device.write(page, contents) succeeds
         writes += 1
+        before_move = model.census(writes)
+        model.level(writes)
+        if model.census(writes) != before_move { changes.push(model.census(writes)) }
       } else {
         expect device.write(page, contents) fails :full | :no_replacement
       }
@@ -170,7 +202,7 @@ fn compare(config: Config, mean: Int, seed: Int, steps: Size) -> List<Census> {
     expect device.inspect() == List.filled_by(config.physical_pages, number => model.report(number))
   }
 
-  device.history()
+  device
 }
 
 type FewPages = Int where 2 <= it <= 9
@@ -195,7 +227,36 @@ test "any small device agrees with the model" (
 
 test "a device agrees with the model until its pairs have worn out too" {
   config = Config { physical_pages: 16, page_size: 70, spare_cells: each(0, 3) }
-  history = compare(config, mean: 60, seed: each(1, 2), steps: 1500)
+  history = compare(config, mean: 60, seed: each(1, 2), steps: 1500).history()
   expect history.any(census => census.pairs >= 6)
   expect history.last() is some(last) and last.capacity() == 0
+}
+
+type ShortInterval = Int where 1 <= it <= 5
+
+test "any small device that levels agrees with the model" (
+  physical_pages: FewPages,
+  page_size: FewBytes,
+  spare_cells: FewSpares,
+  pairs_pages: Bool,
+  leveling_interval: ShortInterval,
+  mean: u8,
+  seed: Int,
+) {
+  config = Config { physical_pages, page_size, spare_cells, pairs_pages, leveling_interval }
+  _ = compare(config, mean % 64, seed, steps: 60)
+}
+
+test "a device that levels agrees with the model through completed and abandoned moves" {
+  config = Config {
+    physical_pages: 12,
+    page_size: 20,
+    spare_cells: 2,
+    leveling_interval: each(1, 3),
+  }
+
+  devices = List.filled_by(4, seed => compare(config, mean: 80, seed, steps: 2000))
+  expect devices.all(device => device.costs().completed_moves > 0)
+  expect devices.any(device => device.costs().abandoned_moves > 0)
+  expect devices.all(device => device.census().capacity() == 0)
 }

@@ -45,6 +45,15 @@ fn expect_census(device: Device, pages: [PageReport]) {
   expect device.history().last() == census
 }
 
+fn expect_costs(device: Device, pages: [PageReport]) {
+  costs = device.costs()
+  writes = device.census().writes
+  moves = costs.completed_moves + costs.abandoned_moves
+  expect costs.physical_writes == pages.sum(page => page.physical_writes)
+  expect costs.physical_writes >= writes + moves
+  expect moves == 0 or 0 < moves * device.config.leveling_interval <= writes
+}
+
 fn free_frames(pages: [PageReport]) -> Int {
   free = pages.filter(page => page.logical_page is none)
   free.count(page => page.role is :single) + free.count(page => page.role is :paired(_)) / 2
@@ -77,7 +86,7 @@ fn exercise(config: Config, wear: Wear, steps: Size) -> Int {
     expect_sound_pairing(pages, config)
     expect_contents(device, pages, written)
     expect_census(device, pages)
-    expect device.costs().physical_writes == pages.sum(page => page.physical_writes)
+    expect_costs(device, pages)
     for page in pages {
       :paired(partner) = page.role else continue
       if partners.get(page.number) is some(earlier) and earlier != partner { rematches += 1 }
@@ -108,6 +117,25 @@ test "the rules hold on any small device" (
 test "the rules hold through a long life with many rematches" {
   config = Config { physical_pages: 24, page_size: each(64, 200), spare_cells: each(0, 4) }
   rematches = exercise(config, Wear { mean: 60, deviation: 15, seed: each(1, 2) }, steps: 2000)
+  expect rematches >= 20
+}
+
+test "the rules hold on any small device that levels" (
+  physical_pages: FewPages,
+  page_size: FewBytes,
+  spare_cells: Few,
+  pairs_pages: Bool,
+  leveling_interval: Few,
+  deviation: Few,
+  seed: Int,
+) {
+  config = Config { physical_pages, page_size, spare_cells, pairs_pages, leveling_interval }
+  _ = exercise(config, Wear { mean: 20, deviation, seed }, steps: 80)
+}
+
+test "the rules hold through a long life with leveling" {
+  config = Config { physical_pages: 24, page_size: 64, leveling_interval: each(1, 7) }
+  rematches = exercise(config, Wear { mean: 60, deviation: 15 }, steps: 2000)
   expect rematches >= 20
 }
 
