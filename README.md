@@ -59,6 +59,7 @@ fn main() {
 | `read(page)` | Returns the page, or none if it isn't stored. |
 | `discard(page)` | Forgets a page. This is how you make room after a refused write. |
 | `wear_out(seed)` | Overwrites the pages in turn with random bytes until no capacity is left. At each refusal, it gives up the last page and tries again. |
+| `wear_out_under(workload)` | Ages the device under a hot and cold load, as described below. Returns how many writes had been acknowledged at the first refusal. |
 | `census()`, `history()` | Count single pages, pairs and unpaired pages, now or at each change. A census has a `capacity()`. |
 | `costs()` | Counts the completed moves, the abandoned moves and the physical page writes. Each try counts once for a single page and twice for a pair, whether it's for a write or a move, and whether it holds or fails. |
 | `inspect()` | Lists each physical page's faults, spares, partner, logical page and physical writes. |
@@ -74,6 +75,16 @@ give the `Config` a `leveling_interval` of N. The default, 0, turns leveling off
   isn't an acknowledged write.
 - If no frame holds the contents, the move is abandoned, and the page stays where it was. The write
   before it is still acknowledged, but no frame is free, so the next is refused until you discard a page.
+
+### Workloads
+`wear_out_under(Workload { pages: 52, hot_pages: 4, hot_percent: 90, seed: 1 })` discards whatever is
+stored, and writes pages 0 to 51 once each, in order. Then each write goes to one of the first 4 with a
+chance of 90%, and otherwise to a cold page, evenly at random within the group. If either group is
+empty, the other gets every write. Contents are random, and the same device and seed give the same life.
+At each refusal it gives up its last page and goes on, until none is left.
+
+`pages` is from 1 to the number of logical pages, `hot_pages` from 0 to `pages`, and `hot_percent` from
+0 to 100. Anything else fails with a `WorkloadError`, before anything changes.
 
 ## How it works
 - **cells.stet:** A cell can flip a set number of times, and then sticks at its last value.
