@@ -31,6 +31,42 @@ Usable capacity, as a share of the physical pages
       # patch, then pair
 ```
 
+Given any of `--workload-pages` (all the logical pages by default), `--hot-pages` (0), `--hot-percent`
+(100) and `--leveling-interval` (0), every design runs that [workload](#workloads), and a table under
+the text chart gives its costs. An interval above 0 adds a design that [levels](#leveling) too.
+
+    tmp/demo --pages 64 --page-size 32 --workload-pages 52 --hot-pages 4 --leveling-interval 10
+
+```text
+Usable capacity, as a share of the physical pages
+100% |ooooooooooooooooooooooooooooooooooooo
+ 90% |     .      +#                       ooooooo
+ 80% |      ..     +#                             oo
+ 70% |        ...   +#########                      ooo
+ 60% |           ...       +++#####                    o
+ 50% |              ...        ++++#####                o
+ 40% |                 ...          ++++######           o
+ 30% |                    ..             +++++#######     o
+ 20% |                      ....               +++++ ######
+ 10% |                          ...                 ++++   o####
+  0% |                             .                    +++ o   ###
+     +-------------------------------------------------------------
+      0                                  76,011 acknowledged writes
+      . discard a page at its first stuck cell
+      + patch, then discard
+      # patch, then pair
+      o patch, pair and level
+
+design                                  first refusal  moves  abandoned  physical writes
+discard a page at its first stuck cell          7,913      0          0           36,208
+patch, then discard                            16,171      0          0           65,732
+patch, then pair                               17,710      0          0           86,400
+patch, pair and level                          56,854  6,709          2           82,816
+```
+
+Here leveling puts off the first refusal more than threefold, for about one move in ten writes. The
+whole life is a little shorter, since the moves wear pages too.
+
 ## Using the package
 Add it to your program with `stet add PATH/TO/THIS/FOLDER lab/pagepair`.
 
