@@ -31,6 +31,8 @@ pub data Config {
   leveling_interval: Size = 0,
 }
 
+fn Config.levels(self) -> Bool { @leveling_interval > 0 }
+
 // How many flips the cells last, as a normal distribution. A cell that draws 0 or less can never
 // flip.
 pub data Wear { mean: Endurance, deviation: Endurance, seed: Int = 0 }
@@ -112,7 +114,7 @@ pub type Device {
   // them.
   claim @ages.size() == @frames.size
   claim every page, entry in @frames {
-    (@ages.since(page) is not none) == (@levels() and entry is not none)
+    (@ages.since(page) is not none) == (@config.levels() and entry is not none)
   }
 
   // Leveling tries at most one move in each interval.
@@ -133,8 +135,6 @@ pub type Device {
 spec fn Device.is_recorded(self) -> Bool {
   @changes.last() is some(last) and last.single_pages == @single_pages() and last.pairs == @pairs()
 }
-
-fn Device.levels(self) -> Bool { @config.leveling_interval > 0 }
 
 spec fn Device.tried_moves(self) -> Int { @completed_moves + @abandoned_moves }
 
@@ -274,13 +274,33 @@ pub fn Device.write(edit self, page: Int, contents: [u8]) fails DeviceError {
   }
 
   @writes = counts.plus(@writes, 1)
-  if @levels() and @writes % @config.leveling_interval == 0 { @level() }
+  if @config.levels() and @writes % @config.leveling_interval == 0 { @level() }
+  prove @pool.free.is_empty() == (@abandoned_moves > old @abandoned_moves)
 }
 
 // Puts contents in a free frame for a write or a move, and returns whether any frame held them. The
 // page's age is then counted from `since` acknowledged writes.
 fn Device.place(edit self, page: Size, contents: [u8], since: Int) -> Bool {
   proved require page < @frames.size and contents.size == @config.page_size
+  claim terminates
+  claim never panics except [too_many_writes]
+  claim @config == old @config and @writes == old @writes
+  claim @completed_moves == old @completed_moves and @abandoned_moves == old @abandoned_moves
+  claim @is_recorded() and (old @changes).is_prefix_of(@changes)
+  claim @stored_pages() == (old self).stored_pages() + Int(result and (old @frames)[page] is none)
+  claim every other, entry in @frames { other == page or identical(entry, (old @frames)[other]) }
+  claim if result {
+    @frames[page] is some(frame) and frame.read() == contents and @pool.free.size >= 1
+  } else {
+    identical(@frames, old @frames) and @pool.free.size <= Int(@frames[page] is none)
+  }
+
+  // A page becomes the newest when it gets a frame, and otherwise keeps its age.
+  claim if result and @config.levels() {
+    @ages.order == ages.left_out(old @ages.order, page) + [page] and @ages.since(page) == since
+  } else {
+    identical(@ages, old @ages)
+  }
 
   // Never write in place. That couldn't be undone, since more cells may stick while the old bytes
   // are put back. So a new page has to leave a frame free, or no page could be overwritten.
@@ -290,7 +310,13 @@ fn Device.place(edit self, page: Size, contents: [u8], since: Int) -> Bool {
   }
 
   if replace(edit @frames[page], frame) is some(earlier) { @pool.release(earlier) }
-  if @levels() { @ages.renew(page, since) }
+  if @config.levels() { @ages.renew(page, since) }
+  prove every other, entry in @frames {
+    (@ages.since(other) is not none) == (@config.levels() and entry is not none)
+  } by {
+    cases other == page
+  }
+
   @record_census()
   true
 }
@@ -299,6 +325,30 @@ fn Device.place(edit self, page: Size, contents: [u8], since: Int) -> Bool {
 // one write for each physical page is left alone.
 fn Device.level(edit self) {
   proved require @tried_moves() < @intervals()
+  claim terminates
+  claim never panics except [too_many_writes]
+  claim @config == old @config and @writes == old @writes
+  claim if (old self).is_recorded() { @is_recorded() }
+  claim (old @changes).is_prefix_of(@changes)
+
+  // One move is tried if the oldest page is old enough, and otherwise nothing changes.
+  claim @completed_moves >= old @completed_moves and @abandoned_moves >= old @abandoned_moves
+  claim if (old @ages).oldest() is some((_, since)) and @writes - since >= @config.physical_pages {
+    @tried_moves() == (old self).tried_moves() + 1
+  } else {
+    identical(self, old self)
+  }
+
+  claim Device.place.calls.size == @tried_moves() - (old self).tried_moves()
+  claim if @completed_moves > old @completed_moves { @pool.free.size >= 1 }
+  claim if @abandoned_moves > old @abandoned_moves {
+    @pool.free.is_empty() and identical(@frames, old @frames) and identical(@ages, old @ages)
+  }
+
+  // A move never changes what any page reads.
+  claim @stored_pages() == (old self).stored_pages()
+  claim every other, entry in @frames { (entry is none) == ((old @frames)[other] is none) }
+  claim every other in 0..@logical_pages() { @read(other) == (old self).read(other) }
 
   (page, since) = @ages.oldest() else return
   if since > @writes - @config.physical_pages { return }
@@ -328,6 +378,15 @@ pub fn Device.discard(edit self, page: Int) fails DeviceError {
 }
 
 fn Device.forget(edit self, page: Int) {
+  proved require 0 <= page < @frames.size
+  claim never panics
+  claim @config == old @config and @changes == old @changes and @costs() == (old self).costs()
+  claim @census() == (old self).census()
+  claim @pool.free.size == old @pool.free.size + Int((old @frames)[page] is not none)
+  claim every other, entry in @frames {
+    if other == page { entry is none } else { identical(entry, (old @frames)[other]) }
+  }
+
   if @frames[page].take() is some(frame) { @pool.release(frame) }
   @ages.remove(page)
 }
@@ -370,7 +429,12 @@ pub fn Device.wear_out_under(edit self, load: Workload) -> Size fails WorkloadEr
   claim if succeeds { old @writes <= result <= @writes }
 
   load.check(@logical_pages())
-  for page in 0..@frames.size { @forget(page) }
+  for page in 0..@frames.size {
+    invariant @config == old @config and @writes == old @writes
+    invariant every other, entry in @frames { other >= page or entry is none }
+
+    @forget(page)
+  }
 
   var rng = random.new(load.seed), pages_in_use = load.pages, filled = 0
   var first_refusal: Size? = none
@@ -379,6 +443,7 @@ pub fn Device.wear_out_under(edit self, load: Workload) -> Size fails WorkloadEr
     invariant every other, entry in @frames { other < pages_in_use or entry is none }
     invariant pages_in_use > 0 or @pool.free.size <= 1
     invariant (first_refusal is none) == (pages_in_use == load.pages)
+    invariant old @writes <= (first_refusal else @writes) <= @writes
 
     page = if filled < pages_in_use { filled } else { load.draw_page(pages_in_use, edit rng) }
     @write(page, rng.bytes(@config.page_size)) catch error {
@@ -410,6 +475,9 @@ pub fn Device.census(self) -> Census {
 }
 
 pub fn Device.costs(self) -> Costs {
+  // The moves that a caller sees are at most one for each interval, and none with leveling off.
+  claim result.completed_moves + result.abandoned_moves <= @intervals()
+
   Costs {
     completed_moves: @completed_moves,
     abandoned_moves: @abandoned_moves,
