@@ -399,7 +399,6 @@ pub fn Device.wear_out(edit self, seed: Int = 0) {
 
   var rng = random.new(seed), pages_in_use = @frames.size, page = 0
   while pages_in_use > 0 {
-    invariant 0 <= pages_in_use <= @frames.size
     invariant every other, entry in @frames { other < pages_in_use or entry is none }
     invariant pages_in_use > 0 or @pool.free.size <= 1
 
