@@ -65,7 +65,8 @@ patch, pair and level                          56,854  6,709          2         
 ```
 
 Here leveling puts off the first refusal more than threefold, for about one move in ten writes. The
-whole life is a little shorter, since the moves wear pages too.
+whole life is a little shorter, since the moves wear pages too. It doesn't always pay: if the cold pages
+are rewritten often enough to level themselves, the moves only bring the first refusal closer.
 
 ## Using the package
 Add it to your program with `stet add PATH/TO/THIS/FOLDER lab/pagepair`.
@@ -121,6 +122,7 @@ At each refusal it gives up its last page and goes on, until none is left.
 
 `pages` is from 1 to the number of logical pages, `hot_pages` from 0 to `pages`, and `hot_percent` from
 0 to 100. Anything else fails with a `WorkloadError`, before anything changes.
+`workload.check(logical_pages)` makes the same test without a device.
 
 ## How it works
 - **cells.stet:** A cell can flip a set number of times, and then sticks at its last value.
@@ -157,8 +159,15 @@ Proved, for a device of any size, with any endurances, as long as memory doesn't
   `history()` misses no change that a call leaves behind, is in order, and ends at the present.
   `inspect()` lists each page once, in order.
 - **Capacity.** After an acknowledged write, the stored pages are within the capacity, or one over it
-  if that write's move was abandoned. `:full` means that they've reached it, and `:no_replacement` that no frame is free. If `wear_out` ends, no
-  capacity is left and nothing is stored. It has no panic but that of a write.
+  if that write's move was abandoned. `:full` means that they've reached it, and `:no_replacement` that
+  no frame is free. If `wear_out` or a workload ends, no capacity is left and nothing is stored. They
+  have no panic but that of a write.
+- **Leveling.** A move, completed or abandoned, changes what no page reads, and the write before it
+  stays acknowledged. A move is tried only right after every Nth acknowledged write, at most one each
+  time, and never with leveling off.
+- **Costs.** Each write to a physical page adds one to that page's count, and nothing else wears it.
+  The counts that `inspect()` gives add up to the total in `costs()`.
+- **Workloads.** One is refused exactly when it's out of range, and then nothing changes.
 - **Wear.** A cell that's written takes the new bit unless its count of flips left is 0. That count
   falls by one at each flip, and at no other write. This covers the vector code.
 
@@ -168,6 +177,10 @@ Only tested:
   stick, and measure what they lasted.
 - That `wear_out` ends, writes every page in turn, and follows its seed, and that its data is
   independent of the endurances.
+- That a workload ends, which pages it writes and how often, that it follows its seed, and that the
+  count it returns is that of its first refusal.
+- That leveling moves the oldest page whenever it's old enough. The list of ages is proved to stay in
+  order, but the whole rule is only compared with the model.
 - The choices that decide how long a device lasts: which cell gets a spare, that a patch mends it,
   which free frame a write takes, and that a write wears nothing else. The proofs would allow a device
   that wore out too soon, or too late. So tests/model.tests compares whole lives with a plain model.
@@ -175,8 +188,8 @@ Only tested:
 - That making a device, `history()` and `inspect()` don't panic.
 - The charts, the demo, and that a program can import the package with no grants (test/importer.sh).
 
-tests/rules.tests also checks the pairing, the contents and each page's use after every step of many
-small devices' lives.
+tests/rules.tests also checks the pairing, the contents, the costs and each page's use after every step
+of many small devices' lives.
 
 The proofs about a new device are for `Device.new`, and for `with_endurances` with a closure that reads
 any table (proved.stet). They aren't run on your own closure.
@@ -193,7 +206,9 @@ life, whose time is in proportion to them.
 
 By the end of a life, every two unpaired pages have been compared, so that cost grows with the square
 of the number of pages. It's 1% of the time for 4,096 pages of 4 KiB, but most of it for 40,000 pages
-of 512 bytes at an endurance of 100, which take 33 s.
+of 512 bytes at an endurance of 100, which take 33 s. A hot load can make it several times larger:
+40,000 pages of 64 bytes take 160 s with 100 hot pages, and about as long with leveling added. A move
+costs about as much as a write, on a device of any size.
 
 A write also visits each spare that its page has used, and does so again for each new spare that fails.
 That's meant for a few spares: 6,000 for each page run well, but 100,000 dead ones take seconds a page.

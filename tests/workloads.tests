@@ -36,6 +36,7 @@ test "a workload that's out of range is refused before anything changes" {
     expect device.wear_out_under(Workload { pages: 52, hot_percent }) fails :bad_hot_percent
   }
 
+  expect Workload { pages: 64 }.check(device.logical_pages()) fails :bad_pages
   expect device.read(60) == List.filled(32, u8(7))
   expect device.costs() == costs and device.inspect() == pages
 }
