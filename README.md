@@ -65,8 +65,9 @@ patch, pair and level                          56,854  6,709          2         
 ```
 
 Here leveling puts off the first refusal more than threefold, for about one move in ten writes. The
-whole life is a little shorter, since the moves wear pages too. It doesn't always pay: if the cold pages
-are rewritten often enough to level themselves, the moves only bring the first refusal closer.
+whole life is a little shorter, since the moves wear pages too. It doesn't always pay. On the default
+device, with 16 hot pages of 200 taking 90% of the writes, the same interval brings the first refusal
+forward from 54,238 writes to 50,398.
 
 ## Using the package
 Add it to your program with `stet add PATH/TO/THIS/FOLDER lab/pagepair`.
@@ -111,7 +112,7 @@ give the `Config` a `leveling_interval` of N. The default, 0, turns leveling off
 - A move works just like an overwrite with the same contents, so a full device levels too. But it
   isn't an acknowledged write.
 - If no frame holds the contents, the move is abandoned, and the page stays where it was. The write
-  before it is still acknowledged, but no frame is free, so the next is refused until you discard a page.
+  before it is still acknowledged, but no frame is free, so the next is refused until a discard.
 
 ### Workloads
 `wear_out_under(Workload { pages: 52, hot_pages: 4, hot_percent: 90, seed: 1 })` discards whatever is
@@ -162,9 +163,9 @@ Proved, for a device of any size, with any endurances, as long as memory doesn't
   if that write's move was abandoned. `:full` means that they've reached it, and `:no_replacement` that
   no frame is free. If `wear_out` or a workload ends, no capacity is left and nothing is stored. They
   have no panic but that of a write.
-- **Leveling.** A move, completed or abandoned, changes what no page reads, and the write before it
-  stays acknowledged. A move is tried only right after every Nth acknowledged write, at most one each
-  time, and never with leveling off.
+- **Leveling.** A move, completed or abandoned, never changes what any page reads, and the write before
+  it stays acknowledged. A move is tried only right after every Nth acknowledged write, at most one
+  each time, and never with leveling off.
 - **Costs.** Each write to a physical page adds one to that page's count, and nothing else wears it.
   The counts that `inspect()` gives add up to the total in `costs()`.
 - **Workloads.** One is refused exactly when it's out of range, and then nothing changes.
