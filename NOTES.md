@@ -1,11 +1,12 @@
 # Notes
 
 ## Open questions
-- **Should a workload retry the page that was refused?** The ticket says only that it goes on. While
-  it's first writing each page in order, it does retry, so that it skips none. After that it draws a
-  page afresh, from those that are left.
-- **Should the demo's SVG and CSV give the costs too?** The ticket puts the table under the text chart.
-  So those files show the workload's lives, and have no table.
+- **What should a mark do to a page that holds data?** The ticket has no such case. If the page's
+  partner has that byte, the pair goes on serving. Otherwise the contents are first written to a free
+  frame, as for an overwrite, and the mark is refused if none holds them. It's refused even where a
+  waiting page would fit the marked one, since only free frames are ever written.
+- **Is that copy a move?** I took moves to be leveling's alone, as rule 9 does. So the costs count its
+  physical writes, and no move.
 
 ## Rules that must always hold
 1. Two pages are paired only if no byte position is faulty in both.
@@ -19,6 +20,9 @@
    acknowledged.
 9. Leveling tries at most one move for every N acknowledged writes.
 10. The costs count every physical write, and the pages' own counts add up to the total.
+11. Once a mark has succeeded, that byte is faulty for the rest of the device's life.
+12. No byte is faulty unless I marked it or a write found it wrong.
+13. A device on which I mark nothing lives exactly as it did before there were marks.
 
 ## Other rules
 - A write looks for a replacement in every free page and every two unpaired pages. It doesn't split a
@@ -27,20 +31,24 @@
 - A chart expects a whole history. Given a later part, it draws the first census from write 0.
 - A worn cell counts as faulty only once a write has tried to flip it. So capacity is what's known so
   far, and one write can lower it by many pages.
-- A refused write or an abandoned move can still wear, and damage, the free pages that it tried.
-- Stored pages can outnumber the capacity by one, after a write or a move loses the last free frame.
-  They all stay readable, and writes are refused until one is discarded.
+- A refused write or mark, or an abandoned move, can still wear and damage the free pages that it tried.
+- Stored pages can outnumber the capacity by one, after a write, a move or a mark loses the last free
+  frame. They all stay readable, and writes are refused until one is discarded.
 - Capacity can rise, when both pages of a split pair find partners.
 - A page is never retired for its number of faults. It waits for a partner for as long as it takes.
 - The history dates a change by the writes that were acknowledged before the one that found it. So
   two entries can have the same count of writes. What a move finds is dated by all the writes so far,
   including the one just before it.
+- A mark adds at most one entry to the history, even if its copy damages other pages.
 - For leveling, a page that was written is older than the one that was moved right after that write.
-- A page whose move was abandoned, or whose overwrite was refused, keeps its age.
+- A page whose move was abandoned, or whose overwrite or mark was refused, keeps its age. One that a
+  mark copies to a new frame becomes the youngest.
+- A spare that was patching a byte when it was marked stays used.
+- A workload retries a refused page only during its first fill. After that it draws a page afresh.
 - A workload's hot pages are the first H of those that it has left. Its first refusal is counted from
   the device's first write, even if that came before the workload.
 - The demo runs a workload if any of its four options is given, even with its default value. Only the
-  fourth design levels.
+  fourth design levels. Its SVG and CSV have no table of costs.
 - `wear_out` overwrites whatever was stored, and leaves nothing stored.
 - A workload may use the device's own seed. Its data is still independent of the endurances.
 - A chart gives each of its first 24 series its own look. Any more are drawn as `?`, or in gray.
