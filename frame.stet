@@ -30,6 +30,13 @@ pub fn Frame.page_count(self) -> Size {
   if @is_pair() { 2 } else { 1 }
 }
 
+pub fn Frame.has_page(self, number: Size) -> Bool {
+  match self {
+    :single(page) => page.number == number
+    :pair(primary, backup) => primary.number == number or backup.number == number
+  }
+}
+
 // How many of the frame's pages have this number.
 pub spec fn Frame.count_of(self, number: Int) -> Int {
   match self {
@@ -106,5 +113,16 @@ pub fn Frame.write(edit self, contents: [u8]) {
       primary.write(contents)
       backup.write(contents)
     }
+  }
+}
+
+// Marks a byte of one of the frame's pages, which may leave the frame unsound.
+pub fn Frame.mark_faulty(edit self, number: Size, position: Size) {
+  proved require @has_page(number)
+
+  match edit self {
+    :single(page) => page.mark_faulty(position)
+    :pair(primary, _) if primary.number == number => primary.mark_faulty(position)
+    :pair(_, backup) => backup.mark_faulty(position)
   }
 }

@@ -10,7 +10,7 @@ type Patch { position: Size, mask: u8, spare: Cell }
 // A page is unique, so the compiler rejects any code that would put it in two places.
 pub unique type Page {
   pub readonly number: Size,
-  // The bytes that have a stuck cell for which no spare was left.
+  // The bytes that were marked by hand, or have a stuck cell for which no spare was left.
   pub readonly faults: FaultMap,
   cells: CellArray,
   // When a spare sticks too, a later patch of the same cell overrides it.
@@ -24,16 +24,20 @@ pub unique type Page {
     if @faults.has(position) { position < @cells.bytes.size }
   }
 
-  // The spares are used up before any byte is given up.
-  claim every position: Size {
-    if @faults.has(position) { @unused_spares.is_empty() }
+  // The spares are used up before any byte is given up, unless it's marked by hand.
+  claim every pub method except [mark_faulty] {
+    every position: Size {
+      if @faults.has(position) { (old @faults).has(position) or @unused_spares.is_empty() }
+    }
   }
 
   // No spare is lost or gained.
   claim every pub method { @spare_cells() == (old self).spare_cells() }
 
   // No cell wears in a call that isn't counted as a write.
-  claim every pub method { identical(self, old self) or @writes == old @writes + 1 }
+  claim every pub method except [mark_faulty] {
+    identical(self, old self) or @writes == old @writes + 1
+  }
 
 pub spec fn Page.spare_cells(self) -> Int { @patches.size + @unused_spares.size }
 
@@ -80,6 +84,18 @@ spec fn patched(byte: u8, position: Int, patches: [Patch]) -> u8 {
   earlier = patched(byte, position, patches[..patches.size - 1])
   if patch.position != position { return earlier }
   if patch.spare.bit { earlier | patch.mask } else { earlier & ~patch.mask }
+}
+
+// Gives up a byte. Later writes don't verify it, so no spare is ever spent on it.
+pub fn Page.mark_faulty(edit self, position: Size) {
+  proved require position < @size()
+  claim never panics
+  claim identical(self, Page { ..old self, faults: @faults })
+  claim every other: Size {
+    @faults.has(other) == (other == position or (old @faults).has(other))
+  }
+
+  @faults.add(position)
 }
 
 // Writes and verifies `contents`. Afterward, each byte either reads back right or is in `faults`.

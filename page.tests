@@ -44,6 +44,16 @@ test "when the last spare wears out, the byte that it patched is faulty" {
   expect page.faults.positions() == [0]
 }
 
+test "a marked byte costs no spare, even if it's stuck, and the spares patch the other bytes" {
+  var page = page_with([0, 9], spare_cells: 2)
+  page.mark_faulty(0)
+  expect page.spares_used() == 0 and page.writes == 0
+
+  page.write([0xff, 0xff])
+  expect page.read() == [0xfe, 0xff]
+  expect page.spares_used() == 1 and page.faults.positions() == [0]
+}
+
 test "as a page wears, the faulty bytes are just those that have read back wrong" (
   seed: u32,
   size: u8,

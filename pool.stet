@@ -9,8 +9,8 @@ pub type Pool {
   pub readonly pairs_pages: Bool,
   // Frames are reused in the order that they were freed, which spreads the wear.
   pub readonly free: Deque<Frame>,
-  // Damaged pages with no partner, longest waiting first. They aren't written, so their faults
-  // don't change, and no two of them ever need to be compared again.
+  // Damaged pages with no partner, longest waiting first. They never lose a fault, so no two of
+  // them ever need to be compared again.
   pub readonly unpaired: List<Page> = [],
   // This includes the pairs that have left the pool to hold data.
   pub readonly pair_count: Size = 0,
@@ -134,6 +134,29 @@ pub fn Pool.release(edit self, take frame: Frame) {
       @add(backup)
     }
   }
+}
+
+// Marks a byte of a page that's in the pool. A waiting page keeps its place, and so does a frame
+// that's still sound.
+pub fn Pool.mark_faulty(edit self, number: Size, position: Size) {
+  proved require @count_of(number) > 0 and position < @page_size
+
+  if @unpaired.find_where(page => page.number == number) is some(index) {
+    @unpaired[index].mark_faulty(position)
+    return
+  }
+
+  index = @find_free(number) else panic("a page in the pool is either waiting or free")
+  @free[index].mark_faulty(number, position)
+  if not @free[index].is_sound() { @release(@free.remove(index)) }
+}
+
+fn Pool.find_free(self, number: Size) -> Size? {
+  for index, frame in @free {
+    if frame.has_page(number) { return index }
+  }
+
+  none
 }
 
 // Writes to one free frame after another, and hands over the first that holds the contents. Returns

@@ -73,3 +73,26 @@ test "a damaged page takes the longest-waiting page that it fits" {
   expect numbers(first) == [1, 4] and numbers(second) == [2, 5]
   expect pool.unpaired.map(page => page.number) == [0, 3]
 }
+
+test "a free pair keeps its place until a mark makes its faults meet" {
+  var pool = pool_of([[9; 4]; 4])
+  pool.mark_faulty(0, 0)
+  pool.mark_faulty(1, 1)
+  pool.mark_faulty(2, 2)
+  pool.mark_faulty(3, 3)
+  pool.mark_faulty(each(0, 1), 2)
+  expect pool.free.map(numbers) == [[0, 1], [2, 3]]
+
+  pool.mark_faulty(1, 0)
+  expect pool.free.map(numbers) == [[2, 3]] and pool.pair_count == 1
+  expect pool.unpaired.map(page => page.number) == [0, 1]
+}
+
+test "marking a free page leaves the other free frames in order" {
+  var pool = pool_of([[9; 4]; 5])
+  pool.mark_faulty(2, 0)
+  expect pool.free.map(numbers) == [[0], [1], [3], [4]]
+
+  pool.mark_faulty(1, 1)
+  expect pool.free.map(numbers) == [[0], [3], [4], [2, 1]]
+}
