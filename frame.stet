@@ -116,6 +116,15 @@ pub fn Frame.write(edit self, contents: [u8]) {
   }
 }
 
+// Whether the frame has this byte on another page than the one with this number.
+pub fn Frame.can_lose(self, number: Size, position: Size) -> Bool {
+  match self {
+    :single(_) => false
+    :pair(primary, backup) if primary.number == number => not backup.faults.has(position)
+    :pair(primary, _) => not primary.faults.has(position)
+  }
+}
+
 // Marks a byte of one of the frame's pages, which may leave the frame unsound.
 pub fn Frame.mark_faulty(edit self, number: Size, position: Size) {
   proved require @has_page(number)

@@ -54,6 +54,22 @@ DeviceError is Shown {
   }
 }
 
+pub type MarkError =
+  | no_such_page    // The physical page's number is out of range.
+  | no_such_byte    // The position is outside the page.
+  | no_replacement  // The page holds data that the mark would lose, and no free frame took it.
+
+MarkError is Shown {
+  fn text(self) -> Text {
+    match self {
+      :no_such_page => "there's no physical page with that number"
+      :no_such_byte => "a page has no byte at that position"
+      :no_replacement =>
+        "no replacement could be found for the page's data, so the byte isn't marked"
+    }
+  }
+}
+
 pub type Role = single | paired(partner: Size) | unpaired
 
 // The state of one physical page.
@@ -90,7 +106,7 @@ pub type Device {
   writes: Size = 0,
   completed_moves: Size = 0,
   abandoned_moves: Size = 0,
-  // The census at the start, and at each write or move that changed how the pages are used.
+  // The census at the start, and at each write, move or mark that changed how the pages are used.
   changes: List<Census>,
 }
   claim @pool.page_size == @config.page_size and @pool.pairs_pages == @config.pairs_pages
@@ -269,7 +285,9 @@ pub fn Device.write(edit self, page: Int, contents: [u8]) fails DeviceError {
   @check_number(page)
   if contents.size != @config.page_size { fail :wrong_size }
 
-  if not @place(page, contents, since: @writes + 1) {
+  is_placed = @place(page, contents, since: @writes + 1)
+  @record_census()
+  if not is_placed {
     fail if @frames[page] is none { :full } else { :no_replacement }
   }
 
@@ -278,15 +296,15 @@ pub fn Device.write(edit self, page: Int, contents: [u8]) fails DeviceError {
   prove @pool.free.is_empty() == (@abandoned_moves > old @abandoned_moves)
 }
 
-// Puts contents in a free frame for a write or a move, and returns whether any frame held them. The
-// page's age is then counted from `since` acknowledged writes.
+// Puts contents in a free frame for a write, a move or a mark, and returns whether any frame held
+// them. The page's age is then counted from `since` acknowledged writes.
 fn Device.place(edit self, page: Size, contents: [u8], since: Int) -> Bool {
   proved require page < @frames.size and contents.size == @config.page_size
   claim terminates
   claim never panics except [too_many_writes]
   claim @config == old @config and @writes == old @writes
   claim @completed_moves == old @completed_moves and @abandoned_moves == old @abandoned_moves
-  claim @is_recorded() and (old @changes).is_prefix_of(@changes)
+  claim @changes == old @changes
   claim @stored_pages() == (old self).stored_pages() + Int(result and (old @frames)[page] is none)
   claim every other, entry in @frames { other == page or identical(entry, (old @frames)[other]) }
   claim if result {
@@ -304,11 +322,8 @@ fn Device.place(edit self, page: Size, contents: [u8], since: Int) -> Bool {
 
   // Never write in place. That couldn't be undone, since more cells may stick while the old bytes
   // are put back. So a new page has to leave a frame free, or no page could be overwritten.
-  frame = @pool.store(contents, reserve: if @frames[page] is none { 1 } else { 0 }) else {
-    @record_census()
-    return false
-  }
-
+  reserve = if @frames[page] is none { 1 } else { 0 }
+  frame = @pool.store(contents, reserve) else return false
   if replace(edit @frames[page], frame) is some(earlier) { @pool.release(earlier) }
   if @config.levels() { @ages.renew(page, since) }
   prove every other, entry in @frames {
@@ -317,7 +332,6 @@ fn Device.place(edit self, page: Size, contents: [u8], since: Int) -> Bool {
     cases other == page
   }
 
-  @record_census()
   true
 }
 
@@ -359,6 +373,8 @@ fn Device.level(edit self) {
   } else {
     @abandoned_moves += 1
   }
+
+  @record_census()
 }
 
 // Forgets a logical page, if it's stored, so that its physical pages can serve others.
@@ -389,6 +405,30 @@ fn Device.forget(edit self, page: Int) {
 
   if @frames[page].take() is some(frame) { @pool.release(frame) }
   @ages.remove(page)
+}
+
+// Makes one byte of a physical page faulty for good, without spending a spare. Whether this
+// succeeds or fails, every logical page reads as it did before.
+pub fn Device.mark_faulty(edit self, physical_page: Int, position: Int) fails MarkError {
+  if not 0 <= physical_page < @config.physical_pages { fail :no_such_page }
+  if not 0 <= position < @config.page_size { fail :no_such_byte }
+
+  if @frames.find_where(entry => entry?.has_page(physical_page) else false) is some(page) {
+    edit frame = @frames[page] else panic("the frame was just found")
+    if frame.can_lose(physical_page, position) {
+      frame.mark_faulty(physical_page, position)
+      return
+    }
+
+    // The data leaves first, since a mark can't be taken back. That puts this frame in the pool.
+    if not @place(page, frame.read(), since: @writes) {
+      @record_census()
+      fail :no_replacement
+    }
+  }
+
+  @pool.mark_faulty(physical_page, position)
+  @record_census()
 }
 
 // Ages the device until it can't hold a single page. It overwrites the logical pages in turn with

@@ -1,0 +1,202 @@
+import pagepair { Census, Config, Costs, Device, Role }
+
+const ones: List<u8> = [0xff, 0xff, 0xff, 0xff]
+
+// Pages of four bytes, where no cell wears out but the dead ones, given as (page, cell).
+fn device_with(
+  physical_pages: Size,
+  spare_cells: Size = 0,
+  pairs_pages: Bool = true,
+  leveling_interval: Size = 0,
+  dead: [(Int, Int)] = [],
+) -> Device {
+  config = Config { physical_pages, page_size: 4, spare_cells, pairs_pages, leveling_interval }
+  Device.with_endurances(config, (page, cell) => if dead.has((page, cell)) { 0 } else { 1000 })
+}
+
+fn homes(device: Device, page: Size) -> List<Size> {
+  device.inspect().filter(report => report.logical_page == page).map(report => report.number)
+}
+
+fn roles(device: Device) -> List<Role> { device.inspect().map(report => report.role) }
+
+fn faults(device: Device, page: Size) -> List<Size> { device.inspect()[page].faulty_bytes }
+
+fn census(writes: Size, single_pages: Size, pairs: Size, unpaired_pages: Size) -> Census {
+  Census { writes, single_pages, pairs, unpaired_pages }
+}
+
+fn costs_without_moves(physical_writes: Size) -> Costs {
+  Costs { completed_moves: 0, abandoned_moves: 0, physical_writes }
+}
+
+test "a free page that's marked stops serving, and nothing is written" {
+  var device = device_with(4)
+  device.mark_faulty(0, 1)
+  expect roles(device)[0] == :unpaired and faults(device, 0) == [1]
+  expect device.census().capacity() == 2 and device.costs() == costs_without_moves(0)
+  expect device.history() == [census(0, 4, 0, 0), census(0, 3, 0, 1)]
+
+  device.write(0, "wren")
+  expect homes(device, 0) == [1]
+}
+
+test "two marked pages that fit are paired at once, behind the other free frames" {
+  var device = device_with(4)
+  device.mark_faulty(0, 1)
+  device.mark_faulty(2, 2)
+  expect roles(device) == [:paired(2), :single, :paired(0), :single]
+  expect device.census().capacity() == 2
+
+  expected: List<List<Size>> = [[1], [3], [0, 2]]
+  for turn, word in ["wren", "lark", "rook"] {
+    device.write(0, word)
+    expect homes(device, 0) == expected[turn] and device.read(0) == word.bytes
+  }
+
+  expect device.costs() == costs_without_moves(4)
+}
+
+test "marked pages aren't paired when pairing is off" {
+  var device = device_with(4, pairs_pages: false)
+  device.mark_faulty(0, 1)
+  device.mark_faulty(2, 2)
+  expect roles(device) == [:unpaired, :single, :unpaired, :single]
+  expect device.census().capacity() == 1
+}
+
+test "a waiting page that's marked again keeps its place in the line" {
+  var device = device_with(5)
+  device.mark_faulty(0, 0)
+  device.mark_faulty(1, 0)
+  expect roles(device)[..2] == [:unpaired, :unpaired]
+
+  history = device.history()
+  device.mark_faulty(0, 3)
+  expect device.history() == history and faults(device, 0) == [0, 3]
+
+  device.mark_faulty(2, 1)
+  expect roles(device) == [:paired(2), :unpaired, :paired(0), :single, :single]
+}
+
+test "a mark is dated by the writes so far, and making it again changes nothing" {
+  var device = device_with(3)
+  for _ in 0..2 { device.write(0, "wren") }
+  device.mark_faulty(0, 0)
+  expect device.history() == [census(0, 3, 0, 0), census(2, 2, 0, 1)]
+
+  before = (device.inspect(), device.history(), device.costs())
+  device.mark_faulty(0, 0)
+  expect (device.inspect(), device.history(), device.costs()) == before
+}
+
+test "a mark spends no spare, and the spare still patches another byte" {
+  var device = device_with(3, spare_cells: 1, dead: [(0, 16)])
+  device.mark_faulty(0, 0)
+  device.mark_faulty(1, 1)
+  expect roles(device) == [:paired(1), :paired(0), :single]
+  expect device.inspect().all(report => report.spares_used == 0)
+
+  for _ in 0..2 { device.write(0, ones) }
+  expect homes(device, 0) == [0, 1] and device.read(0) == ones
+  expect device.inspect()[0].spares_used == 1 and faults(device, 0) == [0]
+}
+
+test "a page number or a position that's out of range changes nothing" {
+  var device = device_with(4)
+  before = (device.inspect(), device.history(), device.costs())
+  outside = each(Int.min_value(), -1, 4, Int.max_value())
+  expect device.mark_faulty(outside, 0) fails :no_such_page
+  expect device.mark_faulty(0, outside) fails :no_such_byte
+  expect (device.inspect(), device.history(), device.costs()) == before
+
+  device.mark_faulty(3, 3)
+  expect faults(device, 3) == [3]
+}
+
+test "data is copied off a single page before it's marked, at the cost of a physical write" {
+  var device = device_with(3)
+  device.write(0, "wren")
+  device.mark_faulty(0, 2)
+  expect homes(device, 0) == [1] and device.read(0) == "wren".bytes
+  expect roles(device)[0] == :unpaired and faults(device, 0) == [2]
+  expect device.costs() == costs_without_moves(2)
+  expect device.history() == [census(0, 3, 0, 0), census(1, 2, 0, 1)]
+}
+
+// Pages 0 and 1 have lost bytes 0 and 1, and hold logical page 0. Page 2 is free.
+fn device_with_stored_pair() -> Device {
+  var device = device_with(3)
+  device.mark_faulty(0, 0)
+  device.mark_faulty(1, 1)
+  for word in ["lark", "wren"] { device.write(0, word) }
+  device
+}
+
+test "a pair goes on holding its data while the partner has the byte, even with no frame free" {
+  var device = device_with_stored_pair()
+  device.mark_faulty(2, 0)
+  before = (device.history(), device.costs())
+
+  page = each(0, 1)
+  for position in [page, 3, 3] { device.mark_faulty(page, position) }
+  expect homes(device, 0) == [0, 1] and device.read(0) == "wren".bytes
+  expect faults(device, page) == [page, 3] and faults(device, 1 - page) == [1 - page]
+  expect (device.history(), device.costs()) == before
+}
+
+test "data is copied off a pair whose faults a mark makes meet" {
+  var device = device_with_stored_pair()
+  page = each(0, 1)
+  device.mark_faulty(page, 1 - page)
+  expect homes(device, 0) == [2] and device.read(0) == "wren".bytes
+  expect roles(device) == [:unpaired, :unpaired, :single] and faults(device, page) == [0, 1]
+}
+
+test "a mark whose data has nowhere to go is refused, until a discard makes room" {
+  var device = device_with(3, dead: [(2, 0)])
+  device.write(0, ones)
+  device.write(1, "lark")
+  expect device.mark_faulty(0, 0) fails :no_replacement
+  expect faults(device, 0).is_empty() and homes(device, 0) == [0]
+  expect device.read(0) == ones and device.read(1) == "lark".bytes
+
+  // The copy found page 2's fault.
+  expect device.history() == [census(0, 3, 0, 0), census(2, 2, 0, 1)]
+  expect device.costs() == costs_without_moves(3)
+
+  device.discard(1)
+  device.mark_faulty(0, 0)
+  expect faults(device, 0) == [0] and device.read(0) == ones
+}
+
+test "a mark may take the last free frame, and all that's stored stays readable" {
+  var device = device_with(3)
+  device.write(0, "wren")
+  device.write(1, "lark")
+  device.mark_faulty(each(0, 1, 2), 0)
+  expect device.census().capacity() == 1
+  expect device.write(0, "rook") fails :no_replacement
+  expect device.read(0) == "wren".bytes and device.read(1) == "lark".bytes
+}
+
+test "a mark whose copy damages another page adds one entry to the history" {
+  var device = device_with(4, dead: [(1, 8)])
+  device.write(0, ones)
+  device.mark_faulty(0, 0)
+  expect homes(device, 0) == [2] and roles(device)[0] == :paired(1)
+  expect device.history() == [census(0, 4, 0, 0), census(1, 2, 1, 0)]
+}
+
+test "a mark starts no move, and the page that it copies is young again" {
+  var device = device_with(4, leveling_interval: 1)
+  device.write(0, "wren")
+  for _ in 0..3 { device.write(1, "lark") }
+  device.mark_faulty(0, 0)
+
+  // Without the mark, page 0 would have moved after the fifth write.
+  for _ in 4..7 { device.write(1, "lark") }
+  expect device.costs() == costs_without_moves(8)
+  device.write(1, "lark")
+  expect device.costs().completed_moves == 1
+}
