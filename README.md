@@ -96,19 +96,36 @@ fn main() {
 | `write(page, contents)` | Stores a whole logical page. It can fail with `:no_replacement`, `:full` (for a new page), `:no_such_page` or `:wrong_size`. |
 | `read(page)` | Returns the page, or none if it isn't stored. |
 | `discard(page)` | Forgets a page. This is how you make room after a refused write. |
+| `mark_faulty(physical_page, position)` | [Marks](#marks) one byte as faulty, at any time. It can fail with `:no_replacement`, `:no_such_page` or `:no_such_byte`. |
 | `wear_out(seed)` | Overwrites the pages in turn with random bytes until no capacity is left. At each refusal, it gives up the last page and tries again. |
 | `wear_out_under(workload)` | Ages the device under a hot and cold load, as described below. Returns how many writes had been acknowledged at the first refusal. |
 | `census()`, `history()` | Count single pages, pairs and unpaired pages, now or at each change. A census has a `capacity()`. |
-| `costs()` | Counts the completed moves, the abandoned moves and the physical page writes. Each try counts once for a single page and twice for a pair, whether it's for a write or a move, and whether it holds or fails. |
+| `costs()` | Counts the completed moves, the abandoned moves and the physical page writes. Each try counts once for a single page and twice for a pair, whether it's for a write, a move or a mark, and whether it holds or fails. |
 | `inspect()` | Lists each physical page's faults, spares, partner, logical page and physical writes. |
 | `chart.text`, `chart.svg`, `chart.csv_table` | Show the histories of one or more devices. |
+
+### Marks
+To replay a real chip's bad bytes, call `mark_faulty(physical_page, position)` for each, on a new
+device or part way through its life. From then on it's a faulty byte like any other, and `inspect()`
+lists it. Marking a byte that's already faulty succeeds, and changes nothing.
+- A mark spends no spare. The page's unused spares go on patching its other bytes.
+- A free page that gets its first fault is matched at once, and so are both pages of a free pair whose
+  faults now meet. A waiting page keeps its place in the line, and usable free frames keep their order.
+- A mark never changes what a logical page reads. If the page holds data, and has no partner with that
+  byte, the data is first copied to a free frame, as for an overwrite. That costs physical writes and
+  makes the logical page young again, but it isn't counted as a move.
+- If no frame holds the copy, the mark fails with `:no_replacement`, and the byte stays unmarked. Discard
+  a page and try again. A page number or a position that's out of range changes nothing at all. These
+  failures are a `MarkError`.
+- A mark can take the last free frame, and then writes are refused until a discard.
+- A mark isn't an acknowledged write. The history dates its change by the writes acknowledged so far.
 
 ### Leveling
 Data that nobody rewrites never moves, so hot pages burn out the few free frames. To level the wear,
 give the `Config` a `leveling_interval` of N. The default, 0, turns leveling off.
 - Right after every Nth acknowledged write, the device considers the stored page that was put in its
-  frame longest ago, by a write or a move. It moves that page if at least as many writes have been
-  acknowledged since then as there are physical pages.
+  frame longest ago, by a write, a move or a mark. It moves that page if at least as many writes have
+  been acknowledged since then as there are physical pages.
 - A move works just like an overwrite with the same contents, so a full device levels too. But it
   isn't an acknowledged write.
 - If no frame holds the contents, the move is abandoned, and the page stays where it was. The write

@@ -1,4 +1,4 @@
-import pagepair { Census, Config, Costs, Device, Role }
+import pagepair { Census, Config, Costs, Device, Role, Wear, Workload }
 
 const ones: List<u8> = [0xff, 0xff, 0xff, 0xff]
 
@@ -199,4 +199,18 @@ test "a mark starts no move, and the page that it copies is young again" {
   expect device.costs() == costs_without_moves(8)
   device.write(1, "lark")
   expect device.costs().completed_moves == 1
+}
+
+test "a marked device can be worn out, and keeps its marks to the end" {
+  var device =
+    Device.new(Config { physical_pages: 6, page_size: 8 }, Wear { mean: 20, deviation: 5 })
+  for page in 0..4 { device.mark_faulty(page, page) }
+  if each(false, true) {
+    _ = device.wear_out_under(Workload { pages: 3, hot_pages: 1 })
+  } else {
+    device.wear_out()
+  }
+
+  expect device.census().capacity() == 0
+  for page in 0..4 { expect faults(device, page).has(page) }
 }

@@ -1,6 +1,6 @@
-// Compares a device with a slow, plain model of README.md's "How it works" and "Leveling". The
-// rules alone would let a device use its spares or choose its pages differently, which changes
-// every lifetime. The model shares no logic with the package.
+// Compares a device with a slow, plain model of README.md's "How it works", "Leveling" and
+// "Marks". The rules alone would let a device use its spares or choose its pages differently, which
+// changes every lifetime. The model shares no logic with the package.
 
 import pagepair { Census, Config, Costs, Device, PageReport }
 import random
@@ -53,11 +53,8 @@ fn PlainPage.write(edit self, contents: [u8]) {
   for _ in 0..rounds {
     for position in 0..contents.size {
       wrong = @write_byte(contents, position) else continue
-      if @spares.is_empty() {
-        @faults.push_unique(position)
-      } else {
-        @cells[wrong] = @spares.remove(0)
-      }
+      if @faults.has(position) { continue }
+      if @spares.is_empty() { @faults.push(position) } else { @cells[wrong] = @spares.remove(0) }
     }
   }
 }
@@ -126,6 +123,27 @@ fn Model.level(edit self, writes: Size) {
   }
 }
 
+// Returns whether the mark was made, after this many acknowledged writes.
+fn Model.mark(edit self, page: Size, position: Size, writes: Size) -> Bool {
+  if @pages[page].faults.has(position) { return true }
+  for entry in @stored.entry_list() {
+    if not entry.value.has(page) { continue }
+    if entry.value.any(other => other != page and not @pages[other].faults.has(position)) {
+      continue
+    }
+
+    contents = @placements[@last_placement(entry.key)].contents
+    if not @write(entry.key, contents, writes) { return false }
+  }
+
+  @pages[page].faults.push(position)
+  if @free.find_where(frame => not @works(frame)) is some(index) {
+    for broken in @free.remove(index) { @rematch(broken) }
+  }
+
+  true
+}
+
 fn Model.census(self, writes: Size) -> Census {
   frames = @free + @stored.values()
   Census {
@@ -161,8 +179,9 @@ fn Model.costs(self) -> Costs {
   }
 }
 
-// Takes the same random steps on a device and on the model, and returns the device.
-fn compare(config: Config, mean: Int, seed: Int, steps: Size) -> Device {
+// Takes the same random steps on a device and on the model, and returns the device. `marks` is the
+// share of the steps that mark a byte.
+fn compare(config: Config, mean: Int, seed: Int, steps: Size, marks: F64 = 0.0) -> Device {
   var rng = random.new(seed)
   endurances = List.filled_by(config.physical_pages, _ => {
     List.filled_by(
@@ -176,7 +195,17 @@ fn compare(config: Config, mean: Int, seed: Int, steps: Size) -> Device {
   var changes: List<Census> = [model.census(0)]
   for _ in 0..steps {
     page = rng.below(config.physical_pages - 1)
-    if rng.chance(0.2) {
+    if marks > 0.0 and rng.chance(marks) {
+      (physical_page, position) = (rng.below(config.physical_pages), rng.below(config.page_size))
+      before = model.census(writes)
+      if model.mark(physical_page, position, writes) {
+        expect device.mark_faulty(physical_page, position) succeeds
+      } else {
+        expect device.mark_faulty(physical_page, position) fails :no_replacement
+      }
+
+      if model.census(writes) != before { changes.push(model.census(writes)) }
+    } else if rng.chance(0.2) {
       device.discard(page)
       model.discard(page)
     } else {
@@ -259,4 +288,31 @@ test "a device that levels agrees with the model through completed and abandoned
   expect devices.all(device => device.costs().completed_moves > 0)
   expect devices.any(device => device.costs().abandoned_moves > 0)
   expect devices.all(device => device.census().capacity() == 0)
+}
+
+test "any small device with marks agrees with the model" (
+  physical_pages: FewPages,
+  page_size: FewBytes,
+  spare_cells: FewSpares,
+  pairs_pages: Bool,
+  interval: u8,
+  mean: u8,
+  seed: Int,
+) {
+  leveling_interval = interval % 4
+  config = Config { physical_pages, page_size, spare_cells, pairs_pages, leveling_interval }
+  _ = compare(config, mean % 64, seed, steps: 60, marks: 0.2)
+}
+
+test "a device that's marked all through its life agrees with the model" {
+  config = Config {
+    physical_pages: 12,
+    page_size: 70,
+    spare_cells: 3,
+    leveling_interval: each(0, 2),
+  }
+
+  history = compare(config, mean: 150, seed: each(1, 2), steps: 1500, marks: 0.1).history()
+  expect history.any(census => census.pairs >= 5)
+  expect history.last() is some(last) and last.capacity() == 0
 }

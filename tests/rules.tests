@@ -7,12 +7,29 @@ fn share_a_fault(a: PageReport, b: PageReport) -> Bool {
   a.faulty_bytes.any(position => b.faulty_bytes.has(position))
 }
 
+// The bytes that were marked by hand, as (physical page, position).
+type Marks = Set<(Int, Int)>
+
+// No fault or mark is forgotten, and any other new fault takes a write and all of the spares.
+fn expect_true_faults(pages: [PageReport], earlier: [PageReport], marks: Marks, config: Config) {
+  for (number, position) in marks { expect pages[number].faulty_bytes.has(position) }
+  for number, page in pages {
+    before = earlier[number]
+    was_written = page.physical_writes > before.physical_writes
+    expect was_written or page.spares_used == before.spares_used
+    expect before.faulty_bytes.all(position => page.faulty_bytes.has(position))
+    for position in page.faulty_bytes {
+      if marks.has((number, position)) or before.faulty_bytes.has(position) { continue }
+      expect was_written and page.spares_used == config.spare_cells
+    }
+  }
+}
+
 fn expect_sound_pairing(pages: [PageReport], config: Config) {
   expect pages.size == config.physical_pages
   for number, page in pages {
     expect page.number == number
     expect page.faulty_bytes.is_empty() == (page.role is :single)
-    expect page.faulty_bytes.is_empty() or page.spares_used == config.spare_cells
     if page.role is :paired(partner) {
       expect config.pairs_pages and pages[partner].role == :paired(number)
       expect pages[partner].logical_page == page.logical_page
@@ -60,12 +77,25 @@ fn free_frames(pages: [PageReport]) -> Int {
 }
 
 // Writes and discards at random, and returns how many times a page got a partner after its first.
-fn exercise(config: Config, wear: Wear, steps: Size) -> Int {
+// `mark_share` of the steps mark a byte instead.
+fn exercise(config: Config, wear: Wear, steps: Size, mark_share: F64 = 0.0) -> Int {
   var device = Device.new(config, wear), rng = random.new(wear.seed)
   var written = Map<Int, List<u8>>(), partners = Map<Int, Int>(), rematches = 0
+  var marks: Marks = Set(), pages = device.inspect()
   for _ in 0..steps {
     logical_page = rng.below(device.logical_pages())
-    if rng.chance(0.15) {
+    if mark_share > 0.0 and rng.chance(mark_share) {
+      (number, position) = (rng.below(config.physical_pages), rng.below(config.page_size))
+      {
+        device.mark_faulty(number, position)
+        marks.add((number, position))
+      } catch error {
+        expect error == :no_replacement and free_frames(device.inspect()) == 0
+        expect pages[number].logical_page is not none
+        expect device.inspect()[number] == pages[number]
+        expect not pages[number].faulty_bytes.has(position)
+      }
+    } else if rng.chance(0.15) {
       device.discard(logical_page)
       _ = written.swap_remove(logical_page)
     } else {
@@ -82,7 +112,8 @@ fn exercise(config: Config, wear: Wear, steps: Size) -> Int {
       }
     }
 
-    pages = device.inspect()
+    pages_before = replace(edit pages, device.inspect())
+    expect_true_faults(pages, pages_before, marks, config)
     expect_sound_pairing(pages, config)
     expect_contents(device, pages, written)
     expect_census(device, pages)
@@ -136,6 +167,25 @@ test "the rules hold on any small device that levels" (
 test "the rules hold through a long life with leveling" {
   config = Config { physical_pages: 24, page_size: 64, leveling_interval: each(1, 7) }
   rematches = exercise(config, Wear { mean: 60, deviation: 15 }, steps: 2000)
+  expect rematches >= 20
+}
+
+test "the rules hold on any small device with marks" (
+  physical_pages: FewPages,
+  page_size: FewBytes,
+  spare_cells: Few,
+  pairs_pages: Bool,
+  leveling_interval: Few,
+  deviation: Few,
+  seed: Int,
+) {
+  config = Config { physical_pages, page_size, spare_cells, pairs_pages, leveling_interval }
+  _ = exercise(config, Wear { mean: 20, deviation, seed }, steps: 80, mark_share: 0.25)
+}
+
+test "the rules hold through a long life with marks" {
+  config = Config { physical_pages: 24, page_size: 70, leveling_interval: each(0, 3) }
+  rematches = exercise(config, Wear { mean: 60, deviation: 15 }, steps: 2000, mark_share: 0.1)
   expect rematches >= 20
 }
 
