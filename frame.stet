@@ -24,6 +24,16 @@ pub spec fn Frame.has_size(self, size: Int) -> Bool {
   }
 }
 
+// Whether a pair's pages agree wherever neither is faulty, so that either can stand in there.
+pub spec fn Frame.is_mirrored(self) -> Bool {
+  :pair(primary, backup) = self else return true
+  every position in 0..primary.size() {
+    primary.faults.has(position)
+      or backup.faults.has(position)
+      or primary.byte_at(position) == backup.byte_at(position)
+  }
+}
+
 pub fn Frame.is_pair(self) -> Bool { self is :pair(_, _) }
 
 pub fn Frame.page_count(self) -> Size {
@@ -102,6 +112,7 @@ fn read_pair(primary: Page, backup: Page) -> List<u8> {
 pub fn Frame.write(edit self, contents: [u8]) {
   claim @has_size(contents.size)
   claim if @is_sound() { @read() == contents }
+  claim @is_mirrored()
   claim @is_pair() == (old self).is_pair()
   claim @page_writes() == (old self).page_writes() + if @is_pair() { 2 } else { 1 }
   claim every number: Size { @count_of(number) == (old self).count_of(number) }
@@ -128,6 +139,18 @@ pub fn Frame.can_lose(self, number: Size, position: Size) -> Bool {
 // Marks a byte of one of the frame's pages, which may leave the frame unsound.
 pub fn Frame.mark_faulty(edit self, number: Size, position: Size) {
   proved require @has_page(number)
+  proved require match self {
+    :single(page) => position < page.size()
+    :pair(primary, backup) => position < primary.size() and backup.size() == primary.size()
+  }
+
+  claim never panics
+  claim @is_pair() == (old self).is_pair() and @page_writes() == (old self).page_writes()
+  claim every size: Size { @has_size(size) == (old self).has_size(size) }
+  claim every other: Size { @count_of(other) == (old self).count_of(other) }
+  claim if (old self).is_sound() and (old self).can_lose(number, position) {
+    @is_sound() and if (old self).is_mirrored() { @is_mirrored() and @read() == (old self).read() }
+  }
 
   match edit self {
     :single(page) => page.mark_faulty(position)

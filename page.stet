@@ -91,6 +91,7 @@ pub fn Page.mark_faulty(edit self, position: Size) {
   proved require position < @size()
   claim never panics
   claim identical(self, Page { ..old self, faults: @faults })
+  claim @read() == (old self).read()
   claim every other: Size {
     @faults.has(other) == (other == position or (old @faults).has(other))
   }
@@ -142,17 +143,18 @@ pub fn Page.write(edit self, contents: [u8]) {
   }
 }
 
-spec fn Page.byte_at(self, position: Int) -> u8? {
+pub spec fn Page.byte_at(self, position: Int) -> u8? {
   patched(try @cells.bytes.get(position), position, @patches)
 }
 
-// Whether the page has all the `earlier` faults, and others only where it differs from `contents`.
+// Whether the page has all the `earlier` faults, and others only where it differs from `contents`
+// and had no spare.
 spec fn Page.has_only_true_faults(self, earlier: FaultMap, contents: [u8]) -> Bool {
   every position: Size {
     if earlier.has(position) {
       @faults.has(position)
     } else if @faults.has(position) {
-      @byte_at(position) != contents.get(position)
+      @unused_spares.is_empty() and @byte_at(position) != contents.get(position)
     }
   }
 }
@@ -172,6 +174,7 @@ fn Page.repair(edit self, position: Size, stored: u8, contents: [u8]) {
   claim @repairs_left() <= (old self).repairs_left()
   claim (old @faults).has(position) or @repairs_left() < (old self).repairs_left()
   spec gives_up = (old @unused_spares).is_empty()
+  claim if gives_up { @unused_spares.is_empty() }
   claim every other: Size {
     @faults.has(other) == ((old @faults).has(other) or gives_up and other == position)
   }

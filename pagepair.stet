@@ -115,6 +115,11 @@ pub type Device {
     if entry is some(frame) { frame.is_sound() and frame.has_size(@pool.page_size) }
   }
 
+  // A mark can make either page of a stored pair stand in for the other.
+  claim every entry in @frames {
+    if entry is some(frame) { frame.is_mirrored() }
+  }
+
   // Each physical page is in exactly one place, and there are no other pages.
   claim every number: Size { @count_of(number) == Int(number < @config.physical_pages) }
 
@@ -410,6 +415,24 @@ fn Device.forget(edit self, page: Int) {
 // Makes one byte of a physical page faulty for good, without spending a spare. Whether this
 // succeeds or fails, every logical page reads as it did before.
 pub fn Device.mark_faulty(edit self, physical_page: Int, position: Int) fails MarkError {
+  claim terminates
+  claim never panics except [too_many_writes]
+
+  // A mark is refused only for the reason that it gives, and a caller's mistake changes nothing.
+  claim (fails :no_such_page) == not 0 <= physical_page < @config.physical_pages
+  claim (fails :no_such_page | :no_such_byte)
+    == not (0 <= physical_page < @config.physical_pages and 0 <= position < @config.page_size)
+  claim if fails :no_such_page | :no_such_byte { identical(self, old self) }
+  claim if fails :no_replacement {
+    @pool.free.is_empty() and identical(@frames, old @frames) and @pool.count_of(physical_page) == 0
+  }
+
+  // It's neither an acknowledged write nor a move, and it loses no data.
+  claim @writes == old @writes
+  claim @completed_moves == old @completed_moves and @abandoned_moves == old @abandoned_moves
+  claim @logical_pages() == (old self).logical_pages()
+  claim every page in 0..@logical_pages() { @read(page) == (old self).read(page) }
+
   if not 0 <= physical_page < @config.physical_pages { fail :no_such_page }
   if not 0 <= position < @config.page_size { fail :no_such_byte }
 

@@ -140,6 +140,11 @@ pub fn Pool.release(edit self, take frame: Frame) {
 // that's still sound.
 pub fn Pool.mark_faulty(edit self, number: Size, position: Size) {
   proved require @count_of(number) > 0 and position < @page_size
+  proved require @can_count(0)
+  claim never panics
+  claim @page_count() == (old self).page_count() and @lent_pairs() == (old self).lent_pairs()
+  claim @page_writes() == (old self).page_writes() and @physical_writes == old @physical_writes
+  claim every other: Size { @count_of(other) == (old self).count_of(other) }
 
   if @unpaired.find_where(page => page.number == number) is some(index) {
     @unpaired[index].mark_faulty(position)
@@ -147,8 +152,9 @@ pub fn Pool.mark_faulty(edit self, number: Size, position: Size) {
   }
 
   index = @find_free(number) else panic("a page in the pool is either waiting or free")
-  @free[index].mark_faulty(number, position)
-  if not @free[index].is_sound() { @release(@free.remove(index)) }
+  var frame = @free.remove(index)
+  frame.mark_faulty(number, position)
+  if frame.is_sound() { @free.insert(index, frame) } else { @release(frame) }
 }
 
 fn Pool.find_free(self, number: Size) -> Size? {
@@ -169,6 +175,8 @@ pub fn Pool.store(edit self, contents: [u8], reserve: Size) -> Frame? {
   claim if result is some(frame) {
     frame.is_sound() and frame.has_size(@page_size) and frame.read() == contents
   }
+
+  claim if result is some(frame) { frame.is_mirrored() }
 
   claim if result is none { @free.size <= reserve } else { @free.size >= reserve }
 
