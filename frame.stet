@@ -55,6 +55,16 @@ pub spec fn Frame.count_of(self, number: Int) -> Int {
   }
 }
 
+pub spec fn Frame.faults_at(self, number: Size, position: Size) -> Int {
+  claim 0 <= result <= @count_of(number)
+
+  match self {
+    :single(page) => page.faults_at(number, position)
+    :pair(primary, backup) =>
+      primary.faults_at(number, position) + backup.faults_at(number, position)
+  }
+}
+
 // The sum of its pages' own counts of writes.
 pub spec fn Frame.page_writes(self) -> Int {
   match self {
@@ -116,6 +126,10 @@ pub fn Frame.write(edit self, contents: [u8]) {
   claim @is_pair() == (old self).is_pair()
   claim @page_writes() == (old self).page_writes() + if @is_pair() { 2 } else { 1 }
   claim every number: Size { @count_of(number) == (old self).count_of(number) }
+  claim every number: Size, position: Size {
+    @faults_at(number, position) >= (old self).faults_at(number, position)
+  }
+
   claim if (old self).is_sound() and not @is_sound() { @repairs_left() < (old self).repairs_left() }
 
   match edit self {
@@ -148,6 +162,15 @@ pub fn Frame.mark_faulty(edit self, number: Size, position: Size) {
   claim @is_pair() == (old self).is_pair() and @page_writes() == (old self).page_writes()
   claim every size: Size { @has_size(size) == (old self).has_size(size) }
   claim every other: Size { @count_of(other) == (old self).count_of(other) }
+  claim @faults_at(number, position) > 0
+  claim every other: Size, at: Size {
+    if other == number and at == position {
+      @faults_at(other, at) >= (old self).faults_at(other, at)
+    } else {
+      @faults_at(other, at) == (old self).faults_at(other, at)
+    }
+  }
+
   claim if (old self).is_sound() and (old self).can_lose(number, position) {
     @is_sound() and if (old self).is_mirrored() { @is_mirrored() and @read() == (old self).read() }
   }

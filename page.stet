@@ -41,6 +41,11 @@ pub unique type Page {
 
 pub spec fn Page.spare_cells(self) -> Int { @patches.size + @unused_spares.size }
 
+// 1 if this is the page with that number and the byte is faulty, and otherwise 0.
+pub spec fn Page.faults_at(self, number: Size, position: Size) -> Int {
+  Int(@number == number and @faults.has(position))
+}
+
 // The spare cells are numbered after the `size * 8` cells that hold data.
 pub fn Page.new(
   number: Size,
@@ -49,6 +54,7 @@ pub fn Page.new(
   endurance_of: fn(Size) -> Endurance,
 ) -> Page {
   claim result.spare_cells() == spare_cells and result.writes == 0
+  claim every position: Size { not result.faults.has(position) }
 
   cells = CellArray.new(size, endurance_of)
   spares = List.filled_by(spare_cells, spare => Cell.new(endurance_of(size * 8 + spare)))

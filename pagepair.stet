@@ -153,6 +153,24 @@ pub type Device {
   }
   claim every pub method { (old @changes).is_prefix_of(@changes) }
 
+  // Only a caller's mark makes a byte faulty without a write.
+  claim every pub method except [mark_faulty] { Page.mark_faulty never called }
+
+  // A faulty byte is faulty for the rest of the device's life.
+  claim every pub method { @keeps_faults_of(old self) }
+
+// 1 if this byte of this physical page is faulty, wherever that page is, and otherwise 0.
+spec fn Device.faults_at(self, number: Size, position: Size) -> Int {
+  @pool.faults_at(number, position)
+    + @frames.sum(entry => entry?.faults_at(number, position) else 0)
+}
+
+spec fn Device.keeps_faults_of(self, earlier: Device) -> Bool {
+  every number: Size, position: Size {
+    @faults_at(number, position) >= earlier.faults_at(number, position)
+  }
+}
+
 spec fn Device.is_recorded(self) -> Bool {
   @changes.last() is some(last) and last.single_pages == @single_pages() and last.pairs == @pairs()
 }
@@ -309,7 +327,7 @@ fn Device.place(edit self, page: Size, contents: [u8], since: Int) -> Bool {
   claim never panics except [too_many_writes]
   claim @config == old @config and @writes == old @writes
   claim @completed_moves == old @completed_moves and @abandoned_moves == old @abandoned_moves
-  claim @changes == old @changes
+  claim @changes == old @changes and @keeps_faults_of(old self)
   claim @stored_pages() == (old self).stored_pages() + Int(result and (old @frames)[page] is none)
   claim every other, entry in @frames { other == page or identical(entry, (old @frames)[other]) }
   claim if result {
@@ -348,7 +366,7 @@ fn Device.level(edit self) {
   claim never panics except [too_many_writes]
   claim @config == old @config and @writes == old @writes
   claim if (old self).is_recorded() { @is_recorded() }
-  claim (old @changes).is_prefix_of(@changes)
+  claim (old @changes).is_prefix_of(@changes) and @keeps_faults_of(old self)
 
   // One move is tried if the oldest page is old enough, and otherwise nothing changes.
   claim @completed_moves >= old @completed_moves and @abandoned_moves >= old @abandoned_moves
@@ -402,7 +420,7 @@ fn Device.forget(edit self, page: Int) {
   proved require 0 <= page < @frames.size
   claim never panics
   claim @config == old @config and @changes == old @changes and @costs() == (old self).costs()
-  claim @census() == (old self).census()
+  claim @census() == (old self).census() and @keeps_faults_of(old self)
   claim @pool.free.size == old @pool.free.size + Int((old @frames)[page] is not none)
   claim every other, entry in @frames {
     if other == page { entry is none } else { identical(entry, (old @frames)[other]) }
@@ -417,6 +435,11 @@ fn Device.forget(edit self, page: Int) {
 pub fn Device.mark_faulty(edit self, physical_page: Int, position: Int) fails MarkError {
   claim terminates
   claim never panics except [too_many_writes]
+
+  claim if succeeds { @faults_at(physical_page, position) > 0 }
+
+  // No other byte is marked, though a copy's writes may find faults.
+  claim before Page.mark_faulty(marked, at) { marked.number == physical_page and at == position }
 
   // A mark is refused only for the reason that it gives, and a caller's mistake changes nothing.
   claim (fails :no_such_page) == not 0 <= physical_page < @config.physical_pages
@@ -464,6 +487,7 @@ pub fn Device.wear_out(edit self, seed: Int = 0) {
   while pages_in_use > 0 {
     invariant every other, entry in @frames { other < pages_in_use or entry is none }
     invariant pages_in_use > 0 or @pool.free.size <= 1
+    invariant @keeps_faults_of(old self)
 
     if page >= pages_in_use { page = 0 }
     @write(page, rng.bytes(@config.page_size)) catch error {
@@ -494,6 +518,7 @@ pub fn Device.wear_out_under(edit self, load: Workload) -> Size fails WorkloadEr
   for page in 0..@frames.size {
     invariant @config == old @config and @writes == old @writes
     invariant every other, entry in @frames { other >= page or entry is none }
+    invariant @keeps_faults_of(old self)
 
     @forget(page)
   }
@@ -506,6 +531,7 @@ pub fn Device.wear_out_under(edit self, load: Workload) -> Size fails WorkloadEr
     invariant pages_in_use > 0 or @pool.free.size <= 1
     invariant (first_refusal is none) == (pages_in_use == load.pages)
     invariant old @writes <= (first_refusal else @writes) <= @writes
+    invariant @keeps_faults_of(old self)
 
     page = if filled < pages_in_use { filled } else { load.draw_page(pages_in_use, edit rng) }
     @write(page, rng.bytes(@config.page_size)) catch error {
@@ -571,6 +597,7 @@ pub fn Device.inspect(self) -> List<PageReport> {
 
   claim every i in 1..result.size { result[i - 1].number <= result[i].number }
   claim writes_in(result) == @costs().physical_writes
+  claim every number: Size, at: Size { faults_in(result, number, at) == @faults_at(number, at) }
 
   var reports = @pool.unpaired.map(page => report_page(page, :unpaired, none))
   spec waiting = reports
@@ -583,6 +610,12 @@ pub fn Device.inspect(self) -> List<PageReport> {
 
     invariant writes_in(reports)
       == writes_in(waiting) + @pool.free.items()[..done].sum(free => free.page_writes())
+
+    invariant every number: Size, at: Size {
+      faults_in(reports, number, at)
+        == faults_in(waiting, number, at)
+          + @pool.free.items()[..done].sum(free => free.faults_at(number, at))
+    }
 
     reports.append(report_frame(frame, none))
   }
@@ -597,6 +630,12 @@ pub fn Device.inspect(self) -> List<PageReport> {
     invariant writes_in(reports)
       == @pool.page_writes() + @frames[..logical_page].sum(held => held?.page_writes() else 0)
 
+    invariant every number: Size, at: Size {
+      faults_in(reports, number, at)
+        == @pool.faults_at(number, at)
+          + @frames[..logical_page].sum(held => held?.faults_at(number, at) else 0)
+    }
+
     if entry is some(frame) { reports.append(report_frame(frame, logical_page)) }
   }
 
@@ -610,9 +649,16 @@ spec fn reports_on(reports: [PageReport], number: Int) -> Int {
 
 spec fn writes_in(reports: [PageReport]) -> Int { reports.sum(report => report.physical_writes) }
 
+spec fn faults_in(reports: [PageReport], number: Size, position: Size) -> Int {
+  reports.sum(report => Int(report.number == number and report.faulty_bytes.has(position)))
+}
+
 fn report_frame(frame: Frame, logical_page: Size?) -> List<PageReport> {
   claim every number: Size { reports_on(result, number) == frame.count_of(number) }
   claim writes_in(result) == frame.page_writes()
+  claim every number: Size, at: Size {
+    faults_in(result, number, at) == frame.faults_at(number, at)
+  }
 
   match frame {
     :single(page) => [report_page(page, :single, logical_page)]

@@ -46,6 +46,14 @@ pub spec fn Pool.count_of(self, number: Int) -> Int {
     + @unpaired.count(page => page.number == number)
 }
 
+// How many of the pool's pages have this number, and a fault at this position.
+pub spec fn Pool.faults_at(self, number: Size, position: Size) -> Int {
+  claim 0 <= result <= @count_of(number)
+
+  @free.items().sum(frame => frame.faults_at(number, position))
+    + @unpaired.sum(page => page.faults_at(number, position))
+}
+
 // The sum of its pages' own counts of writes.
 pub spec fn Pool.page_writes(self) -> Int {
   @free.items().sum(frame => frame.page_writes()) + @unpaired.sum(page => page.writes)
@@ -93,6 +101,10 @@ pub fn Pool.add(edit self, take page: Page) {
     @count_of(number) == (old self).count_of(number) + Int(added.number == number)
   }
 
+  claim every number: Size, at: Size {
+    @faults_at(number, at) == (old self).faults_at(number, at) + added.faults_at(number, at)
+  }
+
   if page.faults.is_empty() {
     @free.push_back(:single(page))
   } else if @pairs_pages and @find_partner(page) is some(index) {
@@ -121,6 +133,10 @@ pub fn Pool.release(edit self, take frame: Frame) {
     @count_of(number) == (old self).count_of(number) + (old frame).count_of(number)
   }
 
+  claim every number: Size, at: Size {
+    @faults_at(number, at) == (old self).faults_at(number, at) + (old frame).faults_at(number, at)
+  }
+
   if frame.is_sound() {
     @free.push_back(frame)
     return
@@ -145,6 +161,10 @@ pub fn Pool.mark_faulty(edit self, number: Size, position: Size) {
   claim @page_count() == (old self).page_count() and @lent_pairs() == (old self).lent_pairs()
   claim @page_writes() == (old self).page_writes() and @physical_writes == old @physical_writes
   claim every other: Size { @count_of(other) == (old self).count_of(other) }
+  claim @faults_at(number, position) > 0
+  claim every other: Size, at: Size {
+    other == number and at == position or @faults_at(other, at) == (old self).faults_at(other, at)
+  }
 
   if @unpaired.find_where(page => page.number == number) is some(index) {
     @unpaired[index].mark_faulty(position)
@@ -187,6 +207,12 @@ pub fn Pool.store(edit self, contents: [u8], reserve: Size) -> Frame? {
     @count_of(number) + (result?.count_of(number) else 0) == (old self).count_of(number)
   }
 
+  // No fault is forgotten.
+  claim every number: Size, at: Size {
+    @faults_at(number, at) + (result?.faults_at(number, at) else 0)
+      >= (old self).faults_at(number, at)
+  }
+
   // The total rises by just as much as the pages' own counts do.
   claim @lent_writes() == (old self).lent_writes() + (result?.page_writes() else 0)
   claim @physical_writes >= old @physical_writes + (result?.page_count() else 0)
@@ -195,6 +221,9 @@ pub fn Pool.store(edit self, contents: [u8], reserve: Size) -> Frame? {
     invariant @page_count() == (old self).page_count() and @lent_pairs() == (old self).lent_pairs()
     invariant every number: Size { @count_of(number) == (old self).count_of(number) }
     invariant @lent_writes() == (old self).lent_writes()
+    invariant every number: Size, at: Size {
+      @faults_at(number, at) >= (old self).faults_at(number, at)
+    }
 
     // A failed pair can come back as two, so the number of free frames needn't fall.
     decreases @repairs_left()
