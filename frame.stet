@@ -143,6 +143,9 @@ pub fn Frame.write(edit self, contents: [u8]) {
 
 // Whether the frame has this byte on another page than the one with this number.
 pub fn Frame.can_lose(self, number: Size, position: Size) -> Bool {
+  // A sound frame can do without a byte that it has already lost.
+  claim if @is_sound() and @count_of(number) == 1 and @faults_at(number, position) > 0 { result }
+
   match self {
     :single(_) => false
     :pair(primary, backup) if primary.number == number => not backup.faults.has(position)

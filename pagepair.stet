@@ -182,7 +182,8 @@ spec fn Device.intervals(self) -> Int {
   if @config.leveling_interval == 0 { 0 } else { @writes / @config.leveling_interval }
 }
 
-// Whether the device is the one that was asked for, with every page free and all of its spares.
+// Whether the device is the one that was asked for, with every page free, faultless and with all of
+// its spares.
 spec fn Device.is_new(self, config: Config) -> Bool {
   @config == config
     and @writes == 0
@@ -190,6 +191,7 @@ spec fn Device.is_new(self, config: Config) -> Bool {
     and @is_recorded()
     and @pool.free.size == config.physical_pages
     and @pool.has_only_singles_with(config.spare_cells)
+    and every number: Size, position: Size { @faults_at(number, position) == 0 }
 }
 
 // How many pages have this number, whether they hold data, are free or wait for a partner.
@@ -214,6 +216,21 @@ spec fn Device.serves(self, physical: Int, logical: Int) -> Bool {
 // No physical page serves two logical pages.
 pub proof fn no_page_serves_two(device: Device, physical: Size, a: Size, b: Size) {
   claim if device.serves(physical, a) and device.serves(physical, b) { a == b }
+}
+
+// A page that holds data is nowhere else, so its faults are those that its frame has.
+proof fn only_its_frame_has(device: Device, page: Size, number: Size, position: Size) {
+  require device.serves(number, page)
+  claim device.pool.count_of(number) == 0 and device.frames[page]?.count_of(number) == 1
+  claim device.faults_at(number, position)
+    == (device.frames[page]?.faults_at(number, position) else 0)
+
+  prove device.count_of(number) == Int(number < device.config.physical_pages)
+
+  spec others = device.frames.without(page)
+  prove others.sum(entry => entry?.count_of(number) else 0) == 0
+  prove others.sum(entry => entry?.faults_at(number, position) else 0)
+    <= others.sum(entry => entry?.count_of(number) else 0)
 }
 
 // Makes a device whose cells have random endurances. Each page draws from its own stream, so two
@@ -436,7 +453,9 @@ pub fn Device.mark_faulty(edit self, physical_page: Int, position: Int) fails Ma
   claim terminates
   claim never panics except [too_many_writes]
 
+  // The byte ends up faulty just when the mark succeeds.
   claim if succeeds { @faults_at(physical_page, position) > 0 }
+  claim if fails :no_replacement { @faults_at(physical_page, position) == 0 }
 
   // No other byte is marked, though a copy's writes may find faults.
   claim before Page.mark_faulty(marked, at) { marked.number == physical_page and at == position }
@@ -450,6 +469,9 @@ pub fn Device.mark_faulty(edit self, physical_page: Int, position: Int) fails Ma
     @pool.free.is_empty() and identical(@frames, old @frames) and @pool.count_of(physical_page) == 0
   }
 
+  // Nothing is written for a page that holds no data.
+  claim if (old @pool).count_of(physical_page) > 0 { @costs() == (old self).costs() }
+
   // It's neither an acknowledged write nor a move, and it loses no data.
   claim @writes == old @writes
   claim @completed_moves == old @completed_moves and @abandoned_moves == old @abandoned_moves
@@ -460,14 +482,18 @@ pub fn Device.mark_faulty(edit self, physical_page: Int, position: Int) fails Ma
   if not 0 <= position < @config.page_size { fail :no_such_byte }
 
   if @frames.find_where(entry => entry?.has_page(physical_page) else false) is some(page) {
+    proof only_its_frame_has(self, page, physical_page, position)
     edit frame = @frames[page] else panic("the frame was just found")
     if frame.can_lose(physical_page, position) {
       frame.mark_faulty(physical_page, position)
       return
     }
 
+    prove frame.faults_at(physical_page, position) == 0
+
     // The data leaves first, since a mark can't be taken back. That puts this frame in the pool.
     if not @place(page, frame.read(), since: @writes) {
+      proof only_its_frame_has(self, page, physical_page, position)
       @record_census()
       fail :no_replacement
     }
