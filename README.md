@@ -158,18 +158,25 @@ At each refusal it gives up its last page and goes on, until none is left.
 
 ## What's proved, and what's tested
 Proved, for a device of any size, with any endurances, as long as memory doesn't run out:
-- **A new device** has the config that was asked for, with every page free and each page's spares.
-  No write to a page loses a spare or adds one.
+- **A new device** has the config that was asked for, with every page free, no faulty byte, and each
+  page's spares. No write to a page loses a spare or adds one.
 - **Contents.** An acknowledged write reads back exactly. Writing or discarding another page doesn't
   change it. After a refused write every page reads as it did before. One with a bad page number or
   size changes nothing at all.
-- **No hang or panic.** A read, a write or a discard always ends, and doesn't panic. The one
+- **No hang or panic.** A read, a write, a discard or a mark always ends, and doesn't panic. The one
   exception is a device that has already made 2^56 physical writes, which panics at the next.
-- **Pairing.** No byte position is marked faulty in both pages of a pair. With pairing on, no two
+- **Pairing.** No byte position is faulty in both pages of a pair. With pairing on, no two
   unpaired pages fit together. A damaged page takes the first page in the waiting line that it fits,
   or else joins the end of the line.
-- **Faults.** After a write to a physical page, the marked bytes are those that were marked before
-  and those that read back wrong, and no others. None is marked while the page has a spare left.
+- **Faults.** After a write to a physical page, the faulty bytes are those that were faulty before
+  and those that read back wrong, and no others. A write gives up no byte while the page has a spare
+  left. The only other way to a fault is a mark, which touches just the byte that it names. A faulty
+  byte stays faulty for the rest of the device's life, and `inspect()` lists exactly the faulty bytes.
+- **Marks.** A mark that succeeds leaves its byte faulty, and one that's refused for lack of a
+  replacement leaves it sound. That happens only if the page holds data and no frame is free. A page
+  number or a position is refused exactly when it's out of range, and then nothing changes. No mark
+  changes what any page reads, or counts as an acknowledged write or a move. Setting the fault changes
+  nothing else in its page, so it takes no spare. If the page holds no data, nothing is written.
 - **Pages.** Each physical page is in exactly one place: it serves one logical page, is free, or
   waits for a partner. So none is lost, and none serves two logical pages.
 - **Counts.** `census()` gives the true numbers of single pages, pairs and unpaired pages, and a
@@ -202,12 +209,16 @@ Only tested:
 - The choices that decide how long a device lasts: which cell gets a spare, that a patch mends it,
   which free frame a write takes, and that a write wears nothing else. The proofs would allow a device
   that wore out too soon, or too late. So tests/model.tests compares whole lives with a plain model.
-- What `inspect()` says of each page, and the write at which the history dates a change.
+- That a mark keeps the free frames and the waiting pages in order, copies data only when it must, and
+  changes nothing when it's repeated. The model takes marks too.
+- That a device with no marks lives as it did before there were any. It's proved that no other call
+  makes one, and the model checks the rest.
+- What else `inspect()` says of each page, and the write at which the history dates a change.
 - That making a device, `history()` and `inspect()` don't panic.
 - The charts, the demo, and that a program can import the package with no grants (test/importer.sh).
 
-tests/rules.tests also checks the pairing, the contents, the costs and each page's use after every step
-of many small devices' lives.
+tests/rules.tests also checks the pairing, the faults, the contents, the costs and each page's use after
+every step of many small devices' lives.
 
 The proofs about a new device are for `Device.new`, and for `with_endurances` with a closure that reads
 any table (proved.stet). They aren't run on your own closure.
@@ -227,6 +238,9 @@ of the number of pages. It's 1% of the time for 4,096 pages of 4 KiB, but most o
 of 512 bytes at an endurance of 100, which take 33 s. A hot load can make it several times larger:
 40,000 pages of 64 bytes take 160 s with 100 hot pages, and about as long with leveling added. A move
 costs about as much as a write, on a device of any size.
+
+A mark searches for its page, so its time grows with the number of pages. 200,000 marks take 2 s on
+8,192 pages, and 100,000 take 20 s on 40,000 pages.
 
 A write also visits each spare that its page has used, and does so again for each new spare that fails.
 That's meant for a few spares: 6,000 for each page run well, but 100,000 dead ones take seconds a page.

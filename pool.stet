@@ -197,7 +197,6 @@ pub fn Pool.store(edit self, contents: [u8], reserve: Size) -> Frame? {
   }
 
   claim if result is some(frame) { frame.is_mirrored() }
-
   claim if result is none { @free.size <= reserve } else { @free.size >= reserve }
 
   // No page leaves the pool, but those that are handed over.
