@@ -165,28 +165,30 @@ Proved, for a device of any size, with any endurances, as long as memory doesn't
   size changes nothing at all.
 - **No hang or panic.** A read, a write, a discard or a mark always ends, and doesn't panic. The one
   exception is a device that has already made 2^56 physical writes, which panics at the next.
-- **Pairing.** No byte position is faulty in both pages of a pair. With pairing on, no two
-  unpaired pages fit together. A damaged page takes the first page in the waiting line that it fits,
-  or else joins the end of the line.
-- **Faults.** After a write to a physical page, the faulty bytes are those that were faulty before
-  and those that read back wrong, and no others. A write gives up no byte while the page has a spare
-  left. The only other way to a fault is a mark, which touches just the byte that it names. A faulty
-  byte stays faulty for the rest of the device's life, and `inspect()` lists exactly the faulty bytes.
-- **Marks.** A mark that succeeds leaves its byte faulty, and one that's refused for lack of a
-  replacement leaves it sound. That happens only if the page holds data and no frame is free. A page
-  number or a position is refused exactly when it's out of range, and then nothing changes. No mark
-  changes what any page reads, or counts as an acknowledged write or a move. Setting the fault changes
-  nothing else in its page, so it takes no spare. If the page holds no data, nothing is written.
+- **Pairing.** No byte position is faulty in both pages of a pair. With pairing on, no two unpaired
+  pages fit together, and a damaged page takes the first page in the waiting line that it fits, or
+  else joins the end of the line.
+- **Faults.** A write makes a byte faulty just when it still reads back wrong and its page has no spare
+  left. The only other way to a fault is a mark. A faulty byte stays faulty for the rest of the device's
+  life, and `inspect()` lists exactly the faulty bytes.
+- **Marks.** A mark that succeeds leaves its byte faulty, and spends no spare on it. No mark changes what
+  any page reads, or counts as an acknowledged write or a move. It marks no other byte. But if it has to
+  copy data, that copy can use spares and find faults on other pages, as any write can. If the page holds
+  no data, nothing is written.
+- **Refused marks.** A page number or a position is refused exactly when it's out of range, and then
+  nothing changes. A mark fails with `:no_replacement` only if its page holds data, and then the byte
+  isn't faulty.
 - **Pages.** Each physical page is in exactly one place: it serves one logical page, is free, or
   waits for a partner. So none is lost, and none serves two logical pages.
 - **Counts.** `census()` gives the true numbers of single pages, pairs and unpaired pages, and a
   write adds to its count of writes only if it's acknowledged. A discard changes no count.
-  `history()` misses no change that a call leaves behind, is in order, and ends at the present.
-  `inspect()` lists each page once, in order.
+  Whenever a write or a mark leaves those three numbers changed, `history()` has the new ones. It's in
+  order, and ends at the present. `inspect()` lists each page once, in order.
 - **Capacity.** After an acknowledged write, the stored pages are within the capacity, or one over it
-  if that write's move was abandoned. `:full` means that they've reached it, and `:no_replacement` that
-  no frame is free. If `wear_out` or a workload ends, no capacity is left and nothing is stored. They
-  have no panic but that of a write.
+  if that write's move was abandoned. After `:full` they've reached the capacity, and after
+  `:no_replacement`, from a write or a mark, no frame is free. There may have been room before the call,
+  since the frames that it tries can turn out to be worn. If `wear_out` or a workload ends, no capacity
+  is left and nothing is stored. They panic only where a write would.
 - **Leveling.** A move, completed or abandoned, never changes what any page reads, and the write before
   it stays acknowledged. A move is tried only right after every Nth acknowledged write, at most one
   each time, and never with leveling off.
@@ -207,10 +209,12 @@ Only tested:
 - That leveling moves the oldest page whenever it's old enough. The list of ages is proved to stay in
   order, but the whole rule is only compared with the model.
 - The choices that decide how long a device lasts: which cell gets a spare, that a patch mends it,
-  which free frame a write takes, and that a write wears nothing else. The proofs would allow a device
-  that wore out too soon, or too late. So tests/model.tests compares whole lives with a plain model.
-- That a mark keeps the free frames and the waiting pages in order, copies data only when it must, and
-  changes nothing when it's repeated. The model takes marks too.
+  which free frame a write takes, that the waiting line keeps its order, and that a write wears nothing
+  else. The proofs would allow a device that wore out too soon, or too late. So tests/model.tests
+  compares whole lives with a plain model.
+- That a mark keeps the free frames in order, and changes nothing when it's repeated. Also that it copies
+  data only when it must, and so isn't refused while the page's partner has the byte. The model takes
+  marks too.
 - That a device with no marks lives as it did before there were any. It's proved that no other call
   makes one, and the model checks the rest.
 - What else `inspect()` says of each page, and the write at which the history dates a change.
