@@ -47,3 +47,39 @@ One bug, of speed. I saw no lost data and no wrong answer.
    the first write. The history does start that way, but neither README.md nor NOTES.md says so of charts.
 4. **A hot load on many pages takes minutes.** The demo with `--pages 40000 --page-size 64 --hot-pages 100`
    took 196 s. README.md gives 160 s.
+
+## 2027-01-08, a second look at the same code (77cc3f4)
+No new bug. The review above looked mostly at marks, so this one looked at workloads, endurances, charts
+and scale. The code hasn't changed, so its bug and its gaps still stand.
+
+### What I tried
+- 70,000 whole lives under `wear_out` and six workloads, with and without pairing, leveling and marks,
+  against a model in Python with its own random numbers. The means of the first refusal, the length of
+  the life, the three costs and the history's size agreed within chance. One that was 3 standard errors
+  off agreed on 60,000 fresh seeds.
+- `Device.new` makes as many dead cells as a normal distribution should, out to 5 deviations. Neighboring
+  seeds and pages share no draws.
+- 1,000 runs of the demo with random options, including the extreme seeds and intervals. Every point of
+  the text chart, and every corner and tick of the SVG, agreed with the CSV. Each run repeated exactly.
+- Charts of 31 series, with counts of 2^56, repeated labels, and labels that look like XML or CSV.
+- A whole life of the default device, written by hand, reading every stored page at each refusal. All
+  read back, and the history and the reports were the same as `wear_out`'s.
+- `stet release` of two programs that import the package, one with its own closure for the endurances.
+  Also the extreme Ints as page numbers, and aging a device that's already worn out.
+- Time, changing one thing at a time: pages of up to 2 MiB, up to 32,768 spares, and leveling on 500,000
+  pages. Only pairing on many pages and very many spares were slow, and README.md warns of both.
+
+### Known gaps, for the owner to decide
+1. **Small pages take far more memory than README.md says.** It gives 14 times the device's size at an
+   endurance of 1,000, which is right for pages of 4 KiB. Pages of 64 bytes take 34 times (1.1 GB for
+   524,288 of them), and pages of 8 bytes take 190 times.
+2. **Never splitting a working pair costs up to a fifth of the capacity, near the end.** On the demo's
+   default device, after 117,118 of its 120,110 writes, there are 95 pairs where the same faults allow
+   at least 119. So the chart shows 37%, and 46% was possible. NOTES.md names this gap, but not its size.
+3. **The last spare can go to a byte that it can't save.** Take pages of four bytes with one spare, make
+   cells 0, 1 and 8 of page 0 dead, and write every bit set. The spare is spent on byte 0, and bytes 0
+   and 1 both end up faulty, though it would have mended byte 1. No data is lost. README.md says that
+   the choice of cell is only tested, but not what the choice is.
+4. **Pairing 100,000 pages takes minutes, however short the life.** The demo with `--pages 100000
+   --page-size 64 --endurance 10 --deviation 2` took 146 s. With pairing off, such a life takes about
+   a second. This is the quadratic cost that the leveling ticket accepted.
