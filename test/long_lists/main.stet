@@ -85,4 +85,38 @@ fn replay_known_lists() {
   }
 }
 
-fn main() { replay_known_lists() }
+type Order = random | by_page | by_page_reversed | by_position | each_twice
+
+fn in_order(marks: [Mark], order: Order) -> List<Mark> {
+  match order {
+    :random => marks
+    :by_page => marks.sorted_by(mark => mark.page)
+    :by_page_reversed => marks.sorted_by(mark => -mark.page)
+    :by_position => marks.sorted_by(mark => mark.position)
+    :each_twice => marks + marks
+  }
+}
+
+// Small pages make a device quickly, so with this many, any search through them shows. Between
+// them, these lists mark pages that are single, paired and waiting, and free and stored.
+fn replay_every_kind() {
+  plain = Config { physical_pages: 50_000, page_size: 64 }
+  marks = random_marks(plain, 200_000)
+  devices: List<(Text, Config, Size)> = [
+    ("new", plain, 0),
+    ("half full and leveling", Config { ..plain, leveling_interval: 3 }, 25_000),
+    ("full", plain, 49_999),
+    ("pairing off", Config { ..plain, pairs_pages: false }, 1000),
+  ]
+
+  for (label, config, stored) in devices {
+    for order in Order.all {
+      _ = replay("{label}, {order.name}", config, stored, in_order(marks, order))
+    }
+  }
+}
+
+fn main() {
+  replay_every_kind()
+  replay_known_lists()
+}
