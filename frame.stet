@@ -24,6 +24,13 @@ pub spec fn Frame.has_size(self, size: Int) -> Bool {
   }
 }
 
+pub spec fn Frame.has_position(self, position: Size) -> Bool {
+  match self {
+    :single(page) => position < page.size()
+    :pair(primary, backup) => position < primary.size() and backup.size() == primary.size()
+  }
+}
+
 // Whether a pair's pages agree wherever neither is faulty, so that either can stand in there.
 pub spec fn Frame.is_mirrored(self) -> Bool {
   :pair(primary, backup) = self else return true
@@ -38,6 +45,19 @@ pub fn Frame.is_pair(self) -> Bool { self is :pair(_, _) }
 
 pub fn Frame.page_count(self) -> Size {
   if @is_pair() { 2 } else { 1 }
+}
+
+pub fn Frame.first_page(self) -> Size {
+  match self {
+    :single(page) | :pair(page, _) => page.number
+  }
+}
+
+// For a single page, this is the same as the first.
+pub fn Frame.last_page(self) -> Size {
+  match self {
+    :single(page) | :pair(_, page) => page.number
+  }
 }
 
 pub fn Frame.has_page(self, number: Size) -> Bool {
@@ -156,11 +176,7 @@ pub fn Frame.can_lose(self, number: Size, position: Size) -> Bool {
 // Marks a byte of one of the frame's pages, which may leave the frame unsound.
 pub fn Frame.mark_faulty(edit self, number: Size, position: Size) {
   proved require @has_page(number)
-  proved require match self {
-    :single(page) => position < page.size()
-    :pair(primary, backup) => position < primary.size() and backup.size() == primary.size()
-  }
-
+  proved require @has_position(position)
   claim never panics
   claim @is_pair() == (old self).is_pair() and @page_writes() == (old self).page_writes()
   claim every size: Size { @has_size(size) == (old self).has_size(size) }
