@@ -251,7 +251,7 @@ pub fn Device.new(config: Config, wear: Wear) -> Device {
 pub fn Device.with_endurances(config: Config, endurance_of: fn(Size, Size) -> Endurance) -> Device {
   claim result.is_new(config)
 
-  var pool = Pool.new(config.page_size, config.pairs_pages)
+  var pool = Pool.new(config.physical_pages, config.page_size, config.pairs_pages)
   for number in 0..config.physical_pages {
     invariant pool.free.size == number and pool.pair_count == 0 and pool.unpaired.is_empty()
     invariant every other: Size { pool.count_of(other) == Int(other < number) }
@@ -627,23 +627,23 @@ pub fn Device.inspect(self) -> List<PageReport> {
 
   var reports = @pool.unpaired.map(page => report_page(page, :unpaired, none))
   spec waiting = reports
-  for done, frame in @pool.free {
+  for done, slot in @pool.free.slots_in_order() {
     invariant every number: Size {
       reports_on(reports, number)
         == reports_on(waiting, number)
-          + @pool.free.items()[..done].sum(free => free.count_of(number))
+          + @pool.free.frames[..done].sum(free => free.count_of(number))
     }
 
     invariant writes_in(reports)
-      == writes_in(waiting) + @pool.free.items()[..done].sum(free => free.page_writes())
+      == writes_in(waiting) + @pool.free.frames[..done].sum(free => free.page_writes())
 
     invariant every number: Size, at: Size {
       faults_in(reports, number, at)
         == faults_in(waiting, number, at)
-          + @pool.free.items()[..done].sum(free => free.faults_at(number, at))
+          + @pool.free.frames[..done].sum(free => free.faults_at(number, at))
     }
 
-    reports.append(report_frame(frame, none))
+    reports.append(report_frame(@pool.free.get(slot), none))
   }
 
   for logical_page, entry in @frames {

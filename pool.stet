@@ -2,24 +2,31 @@
 
 import ./counts { too_many_writes }
 import ./frame { Frame }
+import ./free_line { FreeLine }
 import ./page { Page }
 
 pub type Pool {
   pub readonly page_size: Size,
   pub readonly pairs_pages: Bool,
   // Frames are reused in the order that they were freed, which spreads the wear.
-  pub readonly free: Deque<Frame>,
+  pub readonly free: FreeLine,
   // Damaged pages with no partner, longest waiting first. They never lose a fault, so no two of
   // them ever need to be compared again.
   pub readonly unpaired: List<Page> = [],
+  // The index at which each waiting page was last seen, so that a mark needs no search.
+  seen_at: List<Size>,
   // This includes the pairs that have left the pool to hold data.
   pub readonly pair_count: Size = 0,
   // Every write to a physical page, wherever that page is now.
   pub readonly physical_writes: Size = 0,
 }
-  claim every frame in @free { frame.is_sound() and frame.has_size(@page_size) }
+  claim every frame in @free.frames { frame.is_sound() and frame.has_size(@page_size) }
   claim every page in @unpaired { page.size() == @page_size }
   claim @lent_pairs() >= 0
+
+  // No page is here twice, so each can be found by its number.
+  claim @free.physical_pages() == @seen_at.size
+  claim every number: Size { @count_of(number) <= Int(number < @physical_pages()) }
 
   // No two pages are left waiting that could serve as a pair.
   claim if @pairs_pages {
@@ -28,7 +35,7 @@ pub type Pool {
     }
   }
 
-pub spec fn Pool.free_pairs(self) -> Int { @free.items().count(frame => frame.is_pair()) }
+pub spec fn Pool.free_pairs(self) -> Int { @free.frames.count(frame => frame.is_pair()) }
 
 // The pairs that `store` has handed over, and that haven't been released.
 pub spec fn Pool.lent_pairs(self) -> Int { @pair_count - @free_pairs() }
@@ -42,52 +49,64 @@ pub spec fn Pool.can_count(self, more_pages: Int) -> Bool {
 
 // How many of the pool's pages have this number.
 pub spec fn Pool.count_of(self, number: Int) -> Int {
-  @free.items().sum(frame => frame.count_of(number))
-    + @unpaired.count(page => page.number == number)
+  @free.count_of(number) + @unpaired.count(page => page.number == number)
 }
 
 // How many of the pool's pages have this number, and a fault at this position.
 pub spec fn Pool.faults_at(self, number: Size, position: Size) -> Int {
   claim 0 <= result <= @count_of(number)
 
-  @free.items().sum(frame => frame.faults_at(number, position))
+  @free.frames.sum(frame => frame.faults_at(number, position))
     + @unpaired.sum(page => page.faults_at(number, position))
 }
 
 // The sum of its pages' own counts of writes.
 pub spec fn Pool.page_writes(self) -> Int {
-  @free.items().sum(frame => frame.page_writes()) + @unpaired.sum(page => page.writes)
+  @free.frames.sum(frame => frame.page_writes()) + @unpaired.sum(page => page.writes)
 }
 
 // The writes that were made to pages that are now outside the pool.
 pub spec fn Pool.lent_writes(self) -> Int { @physical_writes - @page_writes() }
 
 pub spec fn Pool.has_only_singles_with(self, spare_cells: Int) -> Bool {
-  every frame in @free { frame is :single(page) and page.spare_cells() == spare_cells }
+  every frame in @free.frames { frame is :single(page) and page.spare_cells() == spare_cells }
 }
 
 spec fn Pool.repairs_left(self) -> Int {
-  @free.items().sum(frame => frame.repairs_left()) + @unpaired.sum(page => page.repairs_left())
+  claim result >= 0
+
+  @free.frames.sum(frame => frame.repairs_left()) + @unpaired.sum(page => page.repairs_left())
 }
 
-pub fn Pool.new(page_size: Size, pairs_pages: Bool) -> Pool {
-  Pool { page_size, pairs_pages, free: Deque() }
+// Whether these pages are the device's, and none of them would then be here twice.
+pub spec fn Pool.can_take(self, frame: Frame) -> Bool {
+  every number: Size {
+    @count_of(number) + frame.count_of(number) <= Int(number < @physical_pages())
+  }
+}
+
+pub spec fn Pool.physical_pages(self) -> Int { @seen_at.size }
+
+// An empty pool, for the pages whose numbers are below `physical_pages`.
+pub fn Pool.new(physical_pages: Size, page_size: Size, pairs_pages: Bool) -> Pool {
+  seen_at = List<Size>.filled(physical_pages, 0)
+  Pool { page_size, pairs_pages, free: FreeLine.new(physical_pages), seen_at }
 }
 
 // A page without faults serves alone. A damaged one is paired with the first waiting page that it
 // fits, or else waits too.
 pub fn Pool.add(edit self, take page: Page) {
   require page.size() == @page_size
-  proved require @can_count(1)
+  proved require @can_count(1) and @can_take(:single(page))
   claim never panics
 
   spec waiting = old @unpaired
   spec added = old page
   spec first_fit = waiting.find_where(other => not other.faults.shares_a_position(added.faults))
   claim if added.faults.is_empty() {
-    identical(@free.items(), old @free.items() + [:single(added)]) and identical(@unpaired, waiting)
+    identical(@free.frames, old @free.frames + [:single(added)]) and identical(@unpaired, waiting)
   } else if @pairs_pages and first_fit is some(index) {
-    identical(@free.items(), old @free.items() + [:pair(waiting[index], added)])
+    identical(@free.frames, old @free.frames + [:pair(waiting[index], added)])
       and identical(@unpaired, waiting.without(index))
   } else {
     identical(@free, old @free) and identical(@unpaired, waiting + [added])
@@ -96,6 +115,7 @@ pub fn Pool.add(edit self, take page: Page) {
   claim @page_count() == (old self).page_count() + 1
   claim @repairs_left() == (old self).repairs_left() + added.repairs_left()
   claim @page_writes() == (old self).page_writes() + added.writes
+  claim @physical_writes == old @physical_writes
   claim @lent_pairs() == (old self).lent_pairs()
   claim every number: Size {
     @count_of(number) == (old self).count_of(number) + Int(added.number == number)
@@ -106,11 +126,12 @@ pub fn Pool.add(edit self, take page: Page) {
   }
 
   if page.faults.is_empty() {
-    @free.push_back(:single(page))
+    @free.push(:single(page))
   } else if @pairs_pages and @find_partner(page) is some(index) {
-    @free.push_back(:pair(@unpaired.remove(index), page))
+    @free.push(:pair(@unpaired.remove(index), page))
     @pair_count += 1
   } else {
+    @seen_at[page.number] = @unpaired.size
     @unpaired.push(page)
   }
 }
@@ -119,15 +140,17 @@ fn Pool.find_partner(self, page: Page) -> Int? {
   @unpaired.find_where(other => not other.faults.overlaps(page.faults))
 }
 
-// Takes back a frame. One that has worn out is split up, and its pages are matched afresh.
-pub fn Pool.release(edit self, take frame: Frame) {
-  proved require frame.has_size(@page_size)
+// Takes back a frame. One that has worn out is split up, and its pages are matched afresh. This and
+// `store` are inline because passing a frame copies it, which shows in the time of a small write.
+pub inline fn Pool.release(edit self, take frame: Frame) {
+  proved require frame.has_size(@page_size) and @can_take(frame)
   proved require if frame.is_pair() { @lent_pairs() > 0 and @can_count(0) } else { @can_count(1) }
   claim never panics
-  claim if (old frame).is_sound() { identical(@free.items(), old @free.items() + [old frame]) }
+  claim if (old frame).is_sound() { identical(@free.frames, old @free.frames + [old frame]) }
   claim @page_count() == (old self).page_count() + (old frame).page_count()
   claim @repairs_left() == (old self).repairs_left() + (old frame).repairs_left()
   claim @page_writes() == (old self).page_writes() + (old frame).page_writes()
+  claim @physical_writes == old @physical_writes
   claim @lent_pairs() == (old self).lent_pairs() - Int((old frame).is_pair())
   claim every number: Size {
     @count_of(number) == (old self).count_of(number) + (old frame).count_of(number)
@@ -138,7 +161,7 @@ pub fn Pool.release(edit self, take frame: Frame) {
   }
 
   if frame.is_sound() {
-    @free.push_back(frame)
+    @free.push(frame)
     return
   }
 
@@ -166,28 +189,38 @@ pub fn Pool.mark_faulty(edit self, number: Size, position: Size) {
     other == number and at == position or @faults_at(other, at) == (old self).faults_at(other, at)
   }
 
-  if @unpaired.find_where(page => page.number == number) is some(index) {
+  slot = @free.find(number) else {
+    index = @find_waiting(number)
     @unpaired[index].mark_faulty(position)
     return
   }
 
-  index = @find_free(number) else panic("a page in the pool is either waiting or free")
-  var frame = @free.remove(index)
-  frame.mark_faulty(number, position)
-  if frame.is_sound() { @free.insert(index, frame) } else { @release(frame) }
+  if @free.get(slot).can_lose(number, position) {
+    @free.mark_faulty(slot, number, position)
+  } else {
+    var frame = @free.remove(slot)
+    frame.mark_faulty(number, position)
+    @release(frame)
+  }
 }
 
-fn Pool.find_free(self, number: Size) -> Size? {
-  for index, frame in @free {
-    if frame.has_page(number) { return index }
-  }
+// Waiting pages move up when an earlier one gets a partner. Their indexes are corrected only here,
+// so that writes don't pay for it, and marks pay at most once for each new pair.
+fn Pool.find_waiting(edit self, number: Size) -> Size {
+  proved require @unpaired.any(page => page.number == number)
+  claim never panics
+  claim @unpaired.get(result)?.number == number
+  claim identical(self, Pool { ..old self, seen_at: @seen_at })
+    and @seen_at.size == old @seen_at.size
 
-  none
+  if @unpaired.get(@seen_at[number])?.number == number { return @seen_at[number] }
+  for index, page in @unpaired { @seen_at[page.number] = index }
+  @unpaired.find_where(page => page.number == number) else panic("the page is waiting")
 }
 
 // Writes to one free frame after another, and hands over the first that holds the contents. Returns
 // none once only `reserve` frames are left.
-pub fn Pool.store(edit self, contents: [u8], reserve: Size) -> Frame? {
+pub inline fn Pool.store(edit self, contents: [u8], reserve: Size) -> Frame? {
   require contents.size == @page_size
   proved require @can_count(0)
   claim never panics except [too_many_writes]
@@ -227,11 +260,18 @@ pub fn Pool.store(edit self, contents: [u8], reserve: Size) -> Frame? {
     // A failed pair can come back as two, so the number of free frames needn't fall.
     decreases @repairs_left()
 
-    var frame = @free.pop_front() else panic("there are more free frames than the reserve")
+    spec before = @repairs_left()
+    var frame = @free.remove_oldest()
+    prove @lent_writes() == (old self).lent_writes() + frame.page_writes()
+    prove before == @repairs_left() + frame.repairs_left()
+    prove frame.is_sound()
     frame.write(contents)
     @physical_writes = counts.plus(@physical_writes, frame.page_count())
+    prove @lent_writes() == (old self).lent_writes() + frame.page_writes()
     if frame.is_sound() { return frame }
+    prove @repairs_left() + frame.repairs_left() < before
     @release(frame)
+    prove 0 <= @repairs_left() < before
   }
 
   none

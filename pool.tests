@@ -2,7 +2,7 @@ const ones: List<u8> = [0xff, 0xff, 0xff, 0xff]
 
 // Pages of four bytes with no spares. Each row gives the endurance of one page's bytes.
 fn pool_of(endurances: [[Size; 4]], pairs_pages: Bool = true) -> Pool {
-  var pool = Pool.new(4, pairs_pages)
+  var pool = Pool.new(endurances.size, 4, pairs_pages)
   for number, row in endurances { pool.add(Page.new(number, 4, 0, cell => row[cell / 8])) }
   pool
 }
@@ -12,6 +12,10 @@ fn numbers(frame: Frame) -> List<Size> {
     :single(page) => [page.number]
     :pair(primary, backup) => [primary.number, backup.number]
   }
+}
+
+fn Pool.free_numbers(self) -> List<List<Size>> {
+  @free.slots_in_order().map(slot => numbers(@free.get(slot)))
 }
 
 test "a write moves on from a page that fails it" {
@@ -29,7 +33,7 @@ test "two pages with faults in different places serve as one" {
 }
 
 test "pages that share a faulty byte aren't paired, though its stuck bits differ" {
-  var pool = Pool.new(4, true)
+  var pool = Pool.new(2, 4, true)
   for number in 0..2 {
     pool.add(Page.new(number, 4, 0, cell => if cell == number { 0 } else { 9 }))
   }
@@ -81,18 +85,30 @@ test "a free pair keeps its place until a mark makes its faults meet" {
   pool.mark_faulty(2, 2)
   pool.mark_faulty(3, 3)
   pool.mark_faulty(each(0, 1), 2)
-  expect pool.free.map(numbers) == [[0, 1], [2, 3]]
+  expect pool.free_numbers() == [[0, 1], [2, 3]]
 
   pool.mark_faulty(1, 0)
-  expect pool.free.map(numbers) == [[2, 3]] and pool.pair_count == 1
+  expect pool.free_numbers() == [[2, 3]] and pool.pair_count == 1
   expect pool.unpaired.map(page => page.number) == [0, 1]
 }
 
 test "marking a free page leaves the other free frames in order" {
   var pool = pool_of([[9; 4]; 5])
   pool.mark_faulty(2, 0)
-  expect pool.free.map(numbers) == [[0], [1], [3], [4]]
+  expect pool.free_numbers() == [[0], [1], [3], [4]]
 
   pool.mark_faulty(1, 1)
-  expect pool.free.map(numbers) == [[0], [3], [4], [2, 1]]
+  expect pool.free_numbers() == [[0], [3], [4], [2, 1]]
+}
+
+test "a waiting page can be marked after those ahead of it have found partners" {
+  var pool = pool_of([[9; 4]; 5])
+  for number in 0..4 { pool.mark_faulty(number, 0) }
+  pool.mark_faulty(4, 1)
+  expect pool.free_numbers() == [[0, 4]]
+
+  pool.mark_faulty(2, 2)
+  pool.mark_faulty(3, 3)
+  expect pool.unpaired.map(page => page.number) == [1, 2, 3]
+  expect pool.unpaired.map(page => page.faults.positions()) == [[0], [0, 2], [0, 3]]
 }
