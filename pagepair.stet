@@ -101,6 +101,8 @@ pub type Device {
   pub readonly config: Config,
   // The frame that holds each logical page, if that page is stored.
   frames: List<Frame?>,
+  // The logical page that each physical page was last given, so that a mark needs no search.
+  last_served: List<Size>,
   pool: Pool,
   ages: Ages,
   writes: Size = 0,
@@ -122,6 +124,14 @@ pub type Device {
 
   // Each physical page is in exactly one place, and there are no other pages.
   claim every number: Size { @count_of(number) == Int(number < @config.physical_pages) }
+
+  // A page that holds data can be found by its number.
+  claim @last_served.size == @pool.physical_pages() == @config.physical_pages
+  claim every page, entry in @frames {
+    if entry is some(frame) {
+      @last_served.get(frame.first_page()) == page and @last_served.get(frame.last_page()) == page
+    }
+  }
 
   // The two facts that let `census` answer without counting.
   claim @pool.pair_count == @pairs()
@@ -233,6 +243,16 @@ proof fn only_its_frame_has(device: Device, page: Size, number: Size, position: 
     <= others.sum(entry => entry?.count_of(number) else 0)
 }
 
+// A page that's in the pool holds no data.
+proof fn holds_no_data(device: Device, number: Size) {
+  require device.pool.count_of(number) > 0
+  claim number < device.config.physical_pages
+  claim every entry in device.frames { (entry?.count_of(number) else 0) == 0 }
+
+  prove device.count_of(number) == Int(number < device.config.physical_pages)
+  prove device.frames.sum(entry => entry?.count_of(number) else 0) == 0
+}
+
 // Makes a device whose cells have random endurances. Each page draws from its own stream, so two
 // designs with the same `wear` get the same data cells, and can be compared fairly.
 pub fn Device.new(config: Config, wear: Wear) -> Device {
@@ -264,7 +284,8 @@ pub fn Device.with_endurances(config: Config, endurance_of: fn(Size, Size) -> En
 
   frames: List<Frame?> = List.filled_by(config.physical_pages - 1, _ => none)
   start = Census { writes: 0, single_pages: config.physical_pages, pairs: 0, unpaired_pages: 0 }
-  Device { config, frames, pool, ages: Ages.new(frames.size), changes: [start] }
+  last_served = List<Size>.filled(config.physical_pages, 0)
+  Device { config, frames, last_served, pool, ages: Ages.new(frames.size), changes: [start] }
 }
 
 // Logical pages are numbered from 0 to just below this. Wear limits how many of them can be stored
@@ -345,10 +366,14 @@ fn Device.place(edit self, page: Size, contents: [u8], since: Int) -> Bool {
   claim @config == old @config and @writes == old @writes
   claim @completed_moves == old @completed_moves and @abandoned_moves == old @abandoned_moves
   claim @changes == old @changes and @keeps_faults_of(old self)
+  claim if result and (old @frames)[page] is some(earlier) {
+    every number: Size { @pool.count_of(number) >= earlier.count_of(number) }
+  }
+
   claim @stored_pages() == (old self).stored_pages() + Int(result and (old @frames)[page] is none)
   claim every other, entry in @frames { other == page or identical(entry, (old @frames)[other]) }
   claim if result {
-    @frames[page] is some(frame) and frame.read() == contents and @pool.free.size >= 1
+    @pool.free.size >= 1 and @frames[page] is some(frame) and frame.read() == contents
   } else {
     identical(@frames, old @frames) and @pool.free.size <= Int(@frames[page] is none)
   }
@@ -364,6 +389,10 @@ fn Device.place(edit self, page: Size, contents: [u8], since: Int) -> Bool {
   // are put back. So a new page has to leave a frame free, or no page could be overwritten.
   reserve = if @frames[page] is none { 1 } else { 0 }
   frame = @pool.store(contents, reserve) else return false
+  proof holds_no_data(old self, frame.first_page())
+  proof holds_no_data(old self, frame.last_page())
+  @last_served[frame.first_page()] = page
+  @last_served[frame.last_page()] = page
   if replace(edit @frames[page], frame) is some(earlier) { @pool.release(earlier) }
   if @config.levels() { @ages.renew(page, since) }
   prove every other, entry in @frames {
@@ -481,7 +510,7 @@ pub fn Device.mark_faulty(edit self, physical_page: Int, position: Int) fails Ma
   if not 0 <= physical_page < @config.physical_pages { fail :no_such_page }
   if not 0 <= position < @config.page_size { fail :no_such_byte }
 
-  if @frames.find_where(entry => entry?.has_page(physical_page) else false) is some(page) {
+  if @page_served_by(physical_page) is some(page) {
     proof only_its_frame_has(self, page, physical_page, position)
     edit frame = @frames[page] else panic("the frame was just found")
     if frame.can_lose(physical_page, position) {
@@ -495,12 +524,23 @@ pub fn Device.mark_faulty(edit self, physical_page: Int, position: Int) fails Ma
     if not @place(page, frame.read(), since: @writes) {
       proof only_its_frame_has(self, page, physical_page, position)
       @record_census()
+      prove @is_recorded()
       fail :no_replacement
     }
   }
 
   @pool.mark_faulty(physical_page, position)
   @record_census()
+}
+
+// The logical page whose data is on this physical page, if any.
+fn Device.page_served_by(self, number: Size) -> Size? {
+  proved require number < @config.physical_pages
+  claim never panics
+  claim if result is some(page) { @serves(number, page) } else { @pool.count_of(number) == 1 }
+
+  page = @last_served[number]
+  if @frames.get(page) is some(some(frame)) and frame.has_page(number) { page } else { none }
 }
 
 // Ages the device until it can't hold a single page. It overwrites the logical pages in turn with
@@ -610,6 +650,9 @@ pub fn Device.history(self) -> List<Census> {
 }
 
 fn Device.record_census(edit self) {
+  claim @is_recorded()
+  claim identical(self, Device { ..old self, changes: @changes })
+
   now = @census()
   if @changes.last() is some(last) and Census { ..last, writes: now.writes } == now { return }
   @changes.push(now)

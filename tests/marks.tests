@@ -214,3 +214,12 @@ test "a marked device can be worn out, and keeps its marks to the end" {
   expect device.census().capacity() == 0
   for page in 0..4 { expect faults(device, page).has(page) }
 }
+
+test "a mark on a page that used to hold data leaves that data's new frame alone" {
+  var device = device_with(4)
+  device.write(0, "wren")
+  device.write(0, "lark")
+  device.mark_faulty(0, 0)
+  expect homes(device, 0) == [1] and device.costs() == costs_without_moves(2)
+  expect faults(device, 0) == [0] and faults(device, 1).is_empty()
+}
