@@ -73,3 +73,38 @@ test "as a page wears, the faulty bytes are just those that have read back wrong
     expect page.faults.is_empty() or page.spares_used() == spare_cells
   }
 }
+
+type FewSpares = Int where 0 <= it <= 20
+
+// The most bytes that any choice could mend, if byte n needs `needs[n]` of the spares.
+fn most_saved(needs: [Int], spares: Int) -> Int {
+  need = needs.first() else return 0
+  without = most_saved(needs[1..], spares)
+  if need > spares { without } else { max(without, 1 + most_saved(needs[1..], spares - need)) }
+}
+
+test "sound spares save as many wrong bytes as any choice of cells could" (
+  dead: [u8; 8],
+  contents: [u8; 8],
+  is_marked: [Bool; 8],
+  spare_cells: FewSpares,
+) {
+  var page = Page.new(0, 8, spare_cells, cell => {
+    if cell < 64 and ((dead[cell / 8] >> (cell % 8)) & 1) == 1 { 0 } else { 1000 }
+  })
+
+  // A dead cell holds 0, so it's wrong wherever it's given a 1.
+  var needs = List<Int>(), wrong = List<Size>()
+  for position in 0..8 {
+    wrong_bits = dead[position] & contents[position]
+    if is_marked[position] {
+      page.mark_faulty(position)
+    } else if wrong_bits != 0 {
+      needs.push(wrong_bits.count_ones())
+      wrong.push(position)
+    }
+  }
+
+  page.write(contents)
+  expect wrong.count(position => not page.faults.has(position)) == most_saved(needs, spare_cells)
+}

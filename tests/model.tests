@@ -30,32 +30,40 @@ type Placement { logical_page: Size, contents: List<u8>, writes: Size }
 
 fn bit_of(contents: [u8], cell: Int) -> Bool { ((contents[cell / 8] >> (cell % 8)) & 1) == 1 }
 
-// Tries to store a byte, and returns the first of its cells that's stuck at the wrong bit.
-fn PlainPage.write_byte(edit self, contents: [u8], position: Int) -> Int? {
-  var first_wrong: Int? = none
-  for number in reverse position * 8..position * 8 + 8 {
+// Tries to store a byte, and returns those of its cells that are stuck at the wrong bit, lowest
+// first.
+fn PlainPage.write_byte(edit self, contents: [u8], position: Int) -> List<Int> {
+  var wrong = List<Int>()
+  for number in position * 8..position * 8 + 8 {
     edit cell = @cells[number]
     if cell.bit == bit_of(contents, number) { continue }
     if cell.flips_left == 0 {
-      first_wrong = number
+      wrong.push(number)
     } else {
       cell = PlainCell { bit: not cell.bit, flips_left: cell.flips_left - 1 }
     }
   }
 
-  first_wrong
+  wrong
 }
 
-// Each round gives one spare to each byte that is still wrong, and the next round tries it.
+// Each round tries the whole page, and then chooses afresh where the next spare goes.
 fn PlainPage.write(edit self, contents: [u8]) {
   @writes += 1
-  rounds = @spares.size + 1
-  for _ in 0..rounds {
+  loop {
+    var wrong_bytes = List<(Size, List<Int>)>()
     for position in 0..contents.size {
-      wrong = @write_byte(contents, position) else continue
-      if @faults.has(position) { continue }
-      if @spares.is_empty() { @faults.push(position) } else { @cells[wrong] = @spares.remove(0) }
+      wrong = @write_byte(contents, position)
+      if not wrong.is_empty() and not @faults.has(position) { wrong_bytes.push((position, wrong)) }
     }
+
+    if @spares.is_empty() {
+      for (position, _) in wrong_bytes { @faults.push(position) }
+      return
+    }
+
+    (_, cells) = wrong_bytes.min_by(((position, wrong)) => (wrong.size, position)) else return
+    @cells[cells[0]] = @spares.remove(0)
   }
 }
 
