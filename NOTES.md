@@ -22,7 +22,8 @@
 10. The costs count every physical write, and the pages' own counts add up to the total.
 11. Once a mark has succeeded, that byte is faulty for the rest of the device's life.
 12. No byte is faulty unless I marked it or a write found it wrong.
-13. A device on which I mark nothing lives exactly as it did before there were marks.
+13. That I could mark a device makes no difference to the life of one on which I mark nothing.
+14. If a page's unused spares are all sound, a write saves as many of its wrong bytes as they could.
 
 ## Other rules
 - A write looks for a replacement in every free page and every two unpaired pages. It doesn't split a

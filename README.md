@@ -144,8 +144,10 @@ At each refusal it gives up its last page and goes on, until none is left.
 
 ## How it works
 - **cells.stet:** A cell can flip a set number of times, and then sticks at its last value.
-- **page.stet:** Each write is read back. A wrong cell gets a spare, which wears too. With no spare
-  left, its byte is marked faulty.
+- **page.stet:** Each write is read back. A wrong cell gets a spare, which wears too. Each spare in turn
+  goes to the byte that now has the fewest wrong cells, among those that read back wrong and aren't
+  already faulty. A tie goes to the lowest position, and within the byte the lowest wrong bit is patched.
+  Only once no spare is left are the bytes that are still wrong marked faulty.
 - **fault_map.stet:** Faults are kept at one bit for each byte, and compared 64 at a time.
 - **frame.stet:** A *frame* holds one logical page. It's a page without faults, or a pair that both
   get every write.
@@ -212,11 +214,12 @@ Only tested:
   which free frame a write takes, that the waiting line keeps its order, and that a write wears nothing
   else. The proofs would allow a device that wore out too soon, or too late. So tests/model.tests
   compares whole lives with a plain model.
+- That sound spares save as many wrong bytes as they could. page.tests tries every other choice.
 - That a mark keeps the free frames in order, and changes nothing when it's repeated. Also that it copies
   data only when it must, and so isn't refused while the page's partner has the byte. The model takes
   marks too.
-- That a device with no marks lives as it did before there were any. It's proved that no other call
-  makes one, and the model checks the rest.
+- That a device with no marks lives as if there were no such call. It's proved that no other call makes
+  one, and the model checks the rest.
 - What else `inspect()` says of each page, and the write at which the history dates a change.
 - That making a device, `history()` and `inspect()` don't panic.
 - The charts, the demo, and that a program can import the package with no grants (test/importer.sh).
@@ -246,5 +249,4 @@ costs about as much as a write, on a device of any size.
 A mark searches for its page, so its time grows with the number of pages. 200,000 marks take 2 s on
 8,192 pages, and 100,000 take 20 s on 40,000 pages.
 
-A write also visits each spare that its page has used, and does so again for each new spare that fails.
-That's meant for a few spares: 6,000 for each page run well, but 100,000 dead ones take seconds a page.
+A write also visits each spare that its page has used, so thousands of them slow it down.

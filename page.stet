@@ -78,7 +78,7 @@ pub fn Page.read(self) -> List<u8> {
     invariant every at, value in bytes { value == patched(@cells.bytes[at], at, @patches[..done]) }
 
     edit byte = bytes[patch.position]
-    byte = (byte & ~patch.mask) | (patch.mask * u8(patch.spare.bit))
+    byte = patch.applied_to(byte)
   }
 
   bytes
@@ -126,26 +126,23 @@ pub fn Page.write(edit self, contents: [u8]) {
   @cells.write(contents)
   for edit patch in @patches { patch.write(contents) }
 
-  // A new spare may be stuck as well, so repairs are verified in their turn. This ends, since each
-  // repair uses up a spare or a byte.
-  loop {
+  // The spares go to the bytes with the fewest wrong cells first, which saves the most bytes. The
+  // sort is stable, so ties stay in order of position. A patch never adds a wrong cell, so a byte
+  // stays first until it's mended.
+  stored = @read()
+  var wrong = @faults.new_differences(stored, contents)
+  if wrong.is_empty() { return }
+  wrong.sort_by(position => (stored[position] ^ contents[position]).count_ones())
+  for done, position in wrong {
     invariant @has_only_true_faults(old @faults, contents)
-    decreases @repairs_left()
-
-    stored = @read()
-    wrong = @faults.new_differences(stored, contents)
-    if wrong.is_empty() { return }
-    spec before = self
-    for done, position in wrong {
-      invariant every later in done..wrong.size { @byte_at(wrong[later]) != contents[wrong[later]] }
-      invariant if done == 0 {
-        identical(self, before)
-      } else {
-        @repairs_left() < before.repairs_left()
-      }
-
-      @repair(position, stored[position], contents)
+    invariant every later in done..wrong.size { @byte_at(wrong[later]) == stored[wrong[later]] }
+    invariant every at, byte in contents {
+      @faults.has(at) or @byte_at(at) == byte or wrong[done..].has(at)
     }
+
+    invariant @repairs_left() <= (old self).repairs_left() - Int(done > 0)
+
+    @repair(position, stored[position], contents)
   }
 }
 
@@ -172,39 +169,58 @@ pub spec fn Page.repairs_left(self) -> Int {
   @unused_spares.size + range_list(0, @size()).count(position => not @faults.has(position))
 }
 
-// Patches the lowest wrong bit of a byte, or marks the byte as faulty if no spare is left.
+// Patches a byte's lowest wrong bit until the byte is right, or marks it as faulty once no spare is
+// left. A new spare may be stuck as well, so each patch is verified in its turn.
 fn Page.repair(edit self, position: Size, stored: u8, contents: [u8]) {
   require position < @size()
-  proved require contents.size == @size() and stored != contents[position]
+  proved require contents.size == @size()
+  proved require @byte_at(position) == stored and stored != contents[position]
   claim never panics
+  claim terminates
   claim @repairs_left() <= (old self).repairs_left()
   claim (old @faults).has(position) or @repairs_left() < (old self).repairs_left()
-  spec gives_up = (old @unused_spares).is_empty()
-  claim if gives_up { @unused_spares.is_empty() }
+  claim @unused_spares.size <= old @unused_spares.size
+  claim @byte_at(position) == contents[position] or @unused_spares.is_empty()
   claim every other: Size {
-    @faults.has(other) == ((old @faults).has(other) or gives_up and other == position)
+    @faults.has(other)
+      == ((old @faults).has(other)
+        or other == position and @byte_at(position) != contents[position])
   }
 
   claim every other: Size {
-    if gives_up or other != position { @byte_at(other) == (old self).byte_at(other) }
+    other == position or @byte_at(other) == (old self).byte_at(other)
   }
 
-  spare = @unused_spares.pop_front() else {
-    @faults.add(position)
-    proof count_differs_at(
-      range_list(0, @size()),
-      position,
-      at => not @faults.has(at),
-      at => not (old @faults).has(at),
-    )
-    return
-  }
+  var byte = stored
+  while byte != contents[position] {
+    invariant @byte_at(position) == byte
+    invariant every other: Size {
+      other == position or @byte_at(other) == (old self).byte_at(other)
+    }
 
-  wrong_bits = stored ^ contents[position]
-  var patch = Patch { position, mask: u8(1) << wrong_bits.trailing_zeros(), spare }
-  patch.write(contents)
-  @patches.push(patch)
+    invariant @unused_spares.size <= old @unused_spares.size - Int(byte != stored)
+    decreases @unused_spares.size
+
+    spare = @unused_spares.pop_front() else {
+      @faults.add(position)
+      proof count_differs_at(
+        range_list(0, @size()),
+        position,
+        at => not @faults.has(at),
+        at => not (old @faults).has(at),
+      )
+      return
+    }
+
+    wrong_bits = byte ^ contents[position]
+    var patch = Patch { position, mask: u8(1) << wrong_bits.trailing_zeros(), spare }
+    patch.write(contents)
+    byte = patch.applied_to(byte)
+    @patches.push(patch)
+  }
 }
+
+fn Patch.applied_to(self, byte: u8) -> u8 { (byte & ~@mask) | (@mask * u8(@spare.bit)) }
 
 // Gives the spare cell its bit of the page's contents.
 fn Patch.write(edit self, contents: [u8]) {
