@@ -276,6 +276,7 @@ pub fn Device.with_endurances(config: Config, endurance_of: fn(Size, Size) -> En
     invariant pool.free.size == number and pool.pair_count == 0 and pool.unpaired.is_empty()
     invariant every other: Size { pool.count_of(other) == Int(other < number) }
     invariant pool.physical_writes == 0 and pool.page_writes() == 0
+    invariant every other: Size, at: Size { pool.faults_at(other, at) == 0 }
 
     pool.add(
       Page.new(number, config.page_size, config.spare_cells, cell => endurance_of(number, cell))
