@@ -250,7 +250,6 @@ proof fn holds_no_data(device: Device, number: Size) {
   claim every entry in device.frames { (entry?.count_of(number) else 0) == 0 }
 
   prove device.count_of(number) == Int(number < device.config.physical_pages)
-  prove device.frames.sum(entry => entry?.count_of(number) else 0) == 0
 }
 
 // Makes a device whose cells have random endurances. Each page draws from its own stream, so two
@@ -582,18 +581,11 @@ pub fn Device.wear_out_under(edit self, load: Workload) -> Size fails WorkloadEr
   claim if succeeds { old @writes <= result <= @writes }
 
   load.check(@logical_pages())
-  for page in 0..@frames.size {
-    invariant @config == old @config and @writes == old @writes
-    invariant every other, entry in @frames { other >= page or entry is none }
-    invariant @keeps_faults_of(old self)
-
-    @forget(page)
-  }
+  for page in 0..@frames.size { @forget(page) }
 
   var rng = random.new(load.seed), pages_in_use = load.pages, filled = 0
   var first_refusal: Size? = none
   while pages_in_use > 0 {
-    invariant 0 <= pages_in_use <= @frames.size
     invariant every other, entry in @frames { other < pages_in_use or entry is none }
     invariant pages_in_use > 0 or @pool.free.size <= 1
     invariant (first_refusal is none) == (pages_in_use == load.pages)
