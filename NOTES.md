@@ -1,12 +1,7 @@
 # Notes
 
 ## Open questions
-- **What should a mark do to a page that holds data?** The ticket has no such case. If the page's
-  partner has that byte, the pair goes on serving. Otherwise the contents are first written to a free
-  frame, as for an overwrite, and the mark is refused if none holds them. It's refused even where a
-  waiting page would fit the marked one, since only free frames are ever written.
-- **Is that copy a move?** I took moves to be leveling's alone, as rule 9 does. So the costs count its
-  physical writes, and no move.
+None.
 
 ## Rules that must always hold
 1. Two pages are paired only if no byte position is faulty in both.
@@ -24,6 +19,8 @@
 12. No byte is faulty unless I marked it or a write found it wrong.
 13. That I could mark a device makes no difference to the life of one on which I mark nothing.
 14. If a page's unused spares are all sound, a write saves as many of its wrong bytes as they could.
+15. A long list of marks adds only seconds to making a device, in any order, apart from its searches
+    for partners.
 
 ## Other rules
 - A write looks for a replacement in every free page and every two unpaired pages. It doesn't split a

@@ -114,9 +114,9 @@ lists it. Marking a byte that's already faulty succeeds, and changes nothing.
 - A mark never changes what a logical page reads. If the page holds data, and has no partner with that
   byte, the data is first copied to a free frame, as for an overwrite. That costs physical writes and
   makes the logical page young again, but it isn't counted as a move.
-- If no frame holds the copy, the mark fails with `:no_replacement`, and the byte stays unmarked. Discard
-  a page and try again. A page number or a position that's out of range changes nothing at all. These
-  failures are a `MarkError`.
+- If no frame holds the copy, the mark fails with `:no_replacement`, and the byte stays unmarked. That's so
+  even if a waiting page would fit the marked one. Discard a page and try again. A page number or a
+  position that's out of range changes nothing at all. These failures are a `MarkError`.
 - A mark can take the last free frame, and then writes are refused until a discard.
 - A mark isn't an acknowledged write. The history dates its change by the writes acknowledged so far.
 
@@ -153,6 +153,8 @@ At each refusal it gives up its last page and goes on, until none is left.
   get every write.
 - **pool.stet:** A damaged page is paired with the longest-waiting page that it fits. A pair whose
   faults come to meet is split, and both pages are matched afresh.
+- **free_line.stet:** The free frames are linked in the order that they were freed, so a mark can find
+  one or take it out with no search.
 - **ages.stet:** For leveling, the stored pages are linked in the order that they were put in their
   frames, so finding the oldest takes no search.
 - **pagepair.stet:** A write goes to a free frame, and the old one is released only once the new one
@@ -221,6 +223,7 @@ Only tested:
 - That a device with no marks lives as if there were no such call. It's proved that no other call makes
   one, and the model checks the rest.
 - What else `inspect()` says of each page, and the write at which the history dates a change.
+- That long lists of marks are fast (test/long_lists.sh).
 - That making a device, `history()` and `inspect()` don't panic.
 - The charts, the demo, and that a program can import the package with no grants (test/importer.sh).
 
@@ -246,7 +249,10 @@ of 512 bytes at an endurance of 100, which take 33 s. A hot load can make it sev
 40,000 pages of 64 bytes take 160 s with 100 hot pages, and about as long with leveling added. A move
 costs about as much as a write, on a device of any size.
 
-A mark searches for its page, so its time grows with the number of pages. 200,000 marks take 2 s on
-8,192 pages, and 100,000 take 20 s on 40,000 pages.
+A mark finds its page without a search. In random order, 800,000 marks take under 0.1 s on 40,000 pages
+of 512 bytes, and 1,310,720 take 0.2 s on 8,192 pages of 4 KiB. In other orders, with pairing off or with
+data stored, they take a second at most. But a mark that leaves a page needing a partner searches the
+waiting line, as a write does. So a list that leaves most pages waiting is slower: marking the same byte
+of all 40,000 pages takes 7 s, and marking 4 million of their bytes at random takes 26 s.
 
 A write also visits each spare that its page has used, so thousands of them slow it down.

@@ -223,3 +223,13 @@ test "a mark on a page that used to hold data leaves that data's new frame alone
   expect homes(device, 0) == [1] and device.costs() == costs_without_moves(2)
   expect faults(device, 0) == [0] and faults(device, 1).is_empty()
 }
+
+test "a mark copies data only to a free frame, even where a waiting page would fit" {
+  var device = device_with(4)
+  words = ["wren", "lark", "rook"]
+  for page, word in words { device.write(page, word) }
+  device.mark_faulty(3, 0)
+  expect device.mark_faulty(0, 1) fails :no_replacement
+  expect faults(device, 0).is_empty()
+  for page, word in words { expect device.read(page) == word.bytes }
+}
