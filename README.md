@@ -234,9 +234,19 @@ The proofs about a new device are for `Device.new`, and for `with_endurances` wi
 any table (proved.stet). They aren't run on your own closure.
 
 ## Time and memory
-Every cell has its own count of flips, so a device takes about 14 times its size in memory at an
-endurance of 1,000, and once more for each doubling of that. Scale real endurances down to run a whole
-life, whose time is in proportion to them.
+Every cell has its own count of flips, and every page its own records. At an endurance of 1,000 and with
+six spares, a device takes about **14 times its size, plus 1,500 bytes for each page**. Each doubling of
+the endurance adds its size once more, and about 40 bytes a page. Each further spare adds about 10 bytes.
+
+| A new device | Estimate | Measured |
+|-|-:|-:|
+| 8,192 pages of 4 KiB | 480 MB | 470 MB |
+| 40,000 pages of 512 bytes | 350 MB | 330 MB |
+| 524,288 pages of 64 bytes | 1.3 GB | 1.1 GB |
+| 524,288 pages of 8 bytes | 850 MB | 790 MB |
+
+By the end of its life, a device has grown by about 500 bytes a page, or 2,000 for pages of 4 KiB. Scale
+real endurances down to run a whole life, whose time is in proportion to them.
 
 | The demo's three lives | Writes in the longest | Time | Memory |
 |-|-:|-:|-:|
