@@ -23,8 +23,7 @@ None.
     for partners.
 
 ## Other rules
-- A write looks for a replacement in every free page and every two unpaired pages. It doesn't split a
-  working pair, so late in a life the charts understate what the best matching could do.
+- A write looks for a replacement in every free page and every two unpaired pages.
 - Pointers, fault bitmaps and the page table don't wear. Spare cells do.
 - A chart expects a whole history. Given a later part, it draws the first census from write 0.
 - A worn cell counts as faulty only once a write has tried to flip it. So capacity is what's known so

@@ -120,6 +120,14 @@ lists it. Marking a byte that's already faulty succeeds, and changes nothing.
 - A mark can take the last free frame, and then writes are refused until a discard.
 - A mark isn't an acknowledged write. The history dates its change by the writes acknowledged so far.
 
+**The order of a list matters,** because a working pair is never split to make more pairs. On four new
+pages, the marks (page, byte) (0, 0), (1, 1), (2, 2), (3, 2) pair pages 0 and 1, and leave the other two
+waiting, for a capacity of 0. Swap the middle two, and there are two pairs and a capacity of 1.
+
+Faults that writes find are paired the same way, and late in a life that can cost a fifth of the capacity.
+After 117,000 of its 120,110 writes, the demo's default device has 97 pairs, where the best matching of
+the same faults has 121. That's a capacity of 96 in place of 120.
+
 ### Leveling
 Data that nobody rewrites never moves, so hot pages burn out the few free frames. To level the wear,
 give the `Config` a `leveling_interval` of N. The default, 0, turns leveling off.

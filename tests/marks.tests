@@ -233,3 +233,12 @@ test "a mark copies data only to a free frame, even where a waiting page would f
   expect faults(device, 0).is_empty()
   for page, word in words { expect device.read(page) == word.bytes }
 }
+
+test "a working pair isn't split to make more pairs, so the order of the marks matters" {
+  (marks, pairs, capacity) =
+    each(([(0, 0), (1, 1), (2, 2), (3, 2)], 1, 0), ([(0, 0), (2, 2), (1, 1), (3, 2)], 2, 1))
+
+  var device = device_with(4)
+  for (page, position) in marks { device.mark_faulty(page, position) }
+  expect device.census().pairs == pairs and device.census().capacity() == capacity
+}
