@@ -120,6 +120,12 @@ lists it. Marking a byte that's already faulty succeeds, and changes nothing.
 - A mark can take the last free frame, and then writes are refused until a discard.
 - A mark isn't an acknowledged write. The history dates its change by the writes acknowledged so far.
 
+**A chart's line starts at the history's first entry,** which is the new device, before any marks. A history
+can't tell marks made before the first write from what that write found, since both are dated 0. So such
+a line starts at full capacity and drops at once. With byte p of each page p marked, 64 pages start at the
+top of the chart, though their capacity is 31 before anything is written. To get that number, call
+`census()` after the marks.
+
 **The order of a list matters,** because a working pair is never split to make more pairs. On four new
 pages, the marks (page, byte) (0, 0), (1, 1), (2, 2), (3, 2) pair pages 0 and 1, and leave the other two
 waiting, for a capacity of 0. Swap the middle two, and there are two pairs and a capacity of 1.

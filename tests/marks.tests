@@ -1,4 +1,5 @@
 import pagepair { Census, Config, Costs, Device, Role, Wear, Workload }
+import pagepair/chart { Series }
 
 const ones: List<u8> = [0xff, 0xff, 0xff, 0xff]
 
@@ -241,4 +242,15 @@ test "a working pair isn't split to make more pairs, so the order of the marks m
   var device = device_with(4)
   for (page, position) in marks { device.mark_faulty(page, position) }
   expect device.census().pairs == pairs and device.census().capacity() == capacity
+}
+
+test "a chart starts at the capacity before any marks, and drops at once" {
+  config = Config { physical_pages: 64, page_size: 64 }
+  var device = Device.with_endurances(config, (_, _) => 1000)
+  for page in 0..64 { device.mark_faulty(page, page) }
+  expect device.census().capacity() == 31
+
+  for _ in 0..60 { device.write(0, [u8(0); 64]) }
+  lines = chart.text([Series { label: "marked", history: device.history() }]).lines()
+  expect lines[1] == "100% |." and lines[6] == " 50% | {".".repeat(60)}"
 }
