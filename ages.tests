@@ -1,5 +1,5 @@
-type FewPages = Int where 0 <= it < 6
-type Step = renew(FewPages) | remove(FewPages)
+type LogicalPage = Int where 0 <= it < 6
+type Step = renew(LogicalPage) | remove(LogicalPage)
 
 test "the pages come out in the order that they were last renewed" (steps: List<Step>) {
   var ages = Ages.new(6), plain = List<(Size, Int)>()

@@ -1,13 +1,7 @@
+import ./helpers { numbers }
 import ./page { Page }
 
 const page_count = 8
-
-fn numbers(frame: Frame) -> List<Size> {
-  match frame {
-    :single(page) => [page.number]
-    :pair(primary, backup) => [primary.number, backup.number]
-  }
-}
 
 fn new_page(number: Size) -> Page { Page.new(number, 1, 0, _ => 9) }
 

@@ -1,17 +1,10 @@
-const ones: List<u8> = [0xff, 0xff, 0xff, 0xff]
+import ./helpers { numbers, ones }
 
 // Pages of four bytes with no spares. Each row gives the endurance of one page's bytes.
 fn pool_of(endurances: [[Size; 4]], pairs_pages: Bool = true) -> Pool {
   var pool = Pool.new(endurances.size, 4, pairs_pages)
   for number, row in endurances { pool.add(Page.new(number, 4, 0, cell => row[cell / 8])) }
   pool
-}
-
-fn numbers(frame: Frame) -> List<Size> {
-  match frame {
-    :single(page) => [page.number]
-    :pair(primary, backup) => [primary.number, backup.number]
-  }
 }
 
 fn Pool.free_numbers(self) -> List<List<Size>> {

@@ -1,15 +1,5 @@
-import pagepair { Census, Config, Costs, Device, Wear }
-
-// A device with no spares, where no cell wears out but the dead ones, given as (page, cell).
-fn device_with(
-  physical_pages: Size,
-  leveling_interval: Size,
-  page_size: Size = 1,
-  dead: [(Int, Int)] = [],
-) -> Device {
-  config = Config { physical_pages, page_size, spare_cells: 0, leveling_interval }
-  Device.with_endurances(config, (page, cell) => if dead.has((page, cell)) { 0 } else { 1000 })
-}
+import pagepair { Census, Config, Device, Wear }
+import ../helpers { UpTo12Pages, costs, device_with, homes }
 
 // Goes on to this many acknowledged writes. The first sets every bit of page 0, and each later one
 // stores zeros in page 1.
@@ -20,20 +10,12 @@ fn write_until(edit device: Device, writes: Size) {
   }
 }
 
-fn homes(device: Device, page: Size) -> List<Size> {
-  device.inspect().filter(report => report.logical_page == page).map(report => report.number)
-}
-
 fn writes_by_page(device: Device) -> List<Size> {
   device.inspect().map(report => report.physical_writes)
 }
 
-fn costs(completed_moves: Size, abandoned_moves: Size, physical_writes: Size) -> Costs {
-  Costs { completed_moves, abandoned_moves, physical_writes }
-}
-
 test "a page that's old enough moves at the end of an interval" {
-  var device = device_with(4, leveling_interval: 2)
+  var device = device_with(4, page_size: 1, leveling_interval: 2)
   write_until(edit device, 5)
   expect homes(device, 0) == [0] and device.costs() == costs(0, 0, 5)
 
@@ -44,7 +26,7 @@ test "a page that's old enough moves at the end of an interval" {
 }
 
 test "a move makes a page young again" {
-  var device = device_with(4, leveling_interval: 1)
+  var device = device_with(4, page_size: 1, leveling_interval: 1)
   for writes in 1..=10 {
     write_until(edit device, writes)
     (home, moves) = if writes < 5 { (0, 0) } else if writes < 9 { (2, 1) } else { (0, 2) }
@@ -55,7 +37,7 @@ test "a move makes a page young again" {
 }
 
 test "a move pairs the pages that fail it, and the history dates that after the write" {
-  var device = device_with(4, leveling_interval: 2, page_size: 2, dead: [(3, 0), (1, 8)])
+  var device = device_with(4, page_size: 2, leveling_interval: 2, dead: [(3, 0), (1, 8)])
   write_until(edit device, 6)
   expect homes(device, 0) == [1, 3] and device.read(0) == [0xff, 0xff]
   expect device.costs() == costs(1, 0, 10) and writes_by_page(device) == [1, 4, 2, 3]
@@ -66,7 +48,7 @@ test "a move pairs the pages that fail it, and the history dates that after the 
 }
 
 test "a move that no frame holds is abandoned, and the write before it stands" {
-  var device = device_with(3, leveling_interval: 1, dead: [(2, 0)])
+  var device = device_with(3, page_size: 1, leveling_interval: 1, dead: [(2, 0)])
   write_until(edit device, 4)
   expect homes(device, 0) == [0] and device.read(0) == [0xff] and device.read(1) == [0]
   expect device.census().capacity() == 1 and device.costs() == costs(0, 1, 5)
@@ -85,7 +67,7 @@ test "a move that no frame holds is abandoned, and the write before it stands" {
 
 test "a page whose move was abandoned is still the oldest" {
   // Write 5 frees physical page 2, which then fails the move of page 0.
-  var device = device_with(4, leveling_interval: 1, dead: [(2, 0)])
+  var device = device_with(4, page_size: 1, leveling_interval: 1, dead: [(2, 0)])
   device.write(0, [0xff])
   for page in [1, 2, 1, 2] { device.write(page, [0]) }
   expect homes(device, 0) == [0] and device.costs() == costs(0, 1, 6)
@@ -96,7 +78,7 @@ test "a page whose move was abandoned is still the oldest" {
 }
 
 test "refused writes don't count toward an interval, and a discarded page doesn't move" {
-  var device = device_with(4, leveling_interval: 2)
+  var device = device_with(4, page_size: 1, leveling_interval: 2)
   write_until(edit device, 5)
   expect device.write(3, [0]) fails :no_such_page
   expect device.write(1, [0, 0]) fails :wrong_size
@@ -105,10 +87,8 @@ test "refused writes don't count toward an interval, and a discarded page doesn'
   expect device.read(0) is none and device.costs() == costs(0, 0, 6)
 }
 
-type FewPages = Int where 2 <= it <= 12
-
 test "writing every page in turn leaves none old enough to move" (
-  physical_pages: FewPages,
+  physical_pages: UpTo12Pages,
   seed: Int,
 ) {
   config = Config { physical_pages, page_size: 16, spare_cells: 1 }

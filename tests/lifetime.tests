@@ -1,5 +1,6 @@
 import pagepair { Census, Config, Device, PageReport, Wear }
 import random
+import ../helpers { UpTo12Pages }
 
 test "the history has each change of capacity, and ends at the present" {
   // Pages 2 and 3 each have one dead byte, in different places.
@@ -30,10 +31,8 @@ test "patching lengthens a device's life, and pairing lengthens it again" {
   expect 0 < lifetime_writes(0, false) < lifetime_writes(6, false) < lifetime_writes(6, true)
 }
 
-type FewPages = Int where 2 <= it <= 12
-
 test "wearing out ends with no capacity and nothing stored" (
-  physical_pages: FewPages,
+  physical_pages: UpTo12Pages,
   mean: u8,
   deviation: u8,
   seed: Int,
@@ -79,7 +78,7 @@ fn wear_out_plainly(edit device: Device, seed: Int) {
 }
 
 test "wearing out writes every page in turn, and gives up the last at each refusal" (
-  physical_pages: FewPages,
+  physical_pages: UpTo12Pages,
   stored_first: List<u8>,
   seed: Int,
 ) {

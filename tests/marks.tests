@@ -1,41 +1,16 @@
-import pagepair { Census, Config, Costs, Device, Role, Wear, Workload }
+import pagepair { Config, Device, Role, Wear, Workload }
 import pagepair/chart { Series }
-
-const ones: List<u8> = [0xff, 0xff, 0xff, 0xff]
-
-// Pages of four bytes, where no cell wears out but the dead ones, given as (page, cell).
-fn device_with(
-  physical_pages: Size,
-  spare_cells: Size = 0,
-  pairs_pages: Bool = true,
-  leveling_interval: Size = 0,
-  dead: [(Int, Int)] = [],
-) -> Device {
-  config = Config { physical_pages, page_size: 4, spare_cells, pairs_pages, leveling_interval }
-  Device.with_endurances(config, (page, cell) => if dead.has((page, cell)) { 0 } else { 1000 })
-}
-
-fn homes(device: Device, page: Size) -> List<Size> {
-  device.inspect().filter(report => report.logical_page == page).map(report => report.number)
-}
+import ../helpers { census, costs, device_with, homes, ones }
 
 fn roles(device: Device) -> List<Role> { device.inspect().map(report => report.role) }
 
 fn faults(device: Device, page: Size) -> List<Size> { device.inspect()[page].faulty_bytes }
 
-fn census(writes: Size, single_pages: Size, pairs: Size, unpaired_pages: Size) -> Census {
-  Census { writes, single_pages, pairs, unpaired_pages }
-}
-
-fn costs_without_moves(physical_writes: Size) -> Costs {
-  Costs { completed_moves: 0, abandoned_moves: 0, physical_writes }
-}
-
 test "a free page that's marked stops serving, and nothing is written" {
   var device = device_with(4)
   device.mark_faulty(0, 1)
   expect roles(device)[0] == :unpaired and faults(device, 0) == [1]
-  expect device.census().capacity() == 2 and device.costs() == costs_without_moves(0)
+  expect device.census().capacity() == 2 and device.costs() == costs(0, 0, 0)
   expect device.history() == [census(0, 4, 0, 0), census(0, 3, 0, 1)]
 
   device.write(0, "wren")
@@ -55,7 +30,7 @@ test "two marked pages that fit are paired at once, behind the other free frames
     expect homes(device, 0) == expected[turn] and device.read(0) == word.bytes
   }
 
-  expect device.costs() == costs_without_moves(4)
+  expect device.costs() == costs(0, 0, 4)
 }
 
 test "marked pages aren't paired when pairing is off" {
@@ -121,7 +96,7 @@ test "data is copied off a single page before it's marked, at the cost of a phys
   device.mark_faulty(0, 2)
   expect homes(device, 0) == [1] and device.read(0) == "wren".bytes
   expect roles(device)[0] == :unpaired and faults(device, 0) == [2]
-  expect device.costs() == costs_without_moves(2)
+  expect device.costs() == costs(0, 0, 2)
   expect device.history() == [census(0, 3, 0, 0), census(1, 2, 0, 1)]
 }
 
@@ -164,7 +139,7 @@ test "a mark whose data has nowhere to go is refused, until a discard makes room
 
   // The copy found page 2's fault.
   expect device.history() == [census(0, 3, 0, 0), census(2, 2, 0, 1)]
-  expect device.costs() == costs_without_moves(3)
+  expect device.costs() == costs(0, 0, 3)
 
   device.discard(1)
   device.mark_faulty(0, 0)
@@ -197,7 +172,7 @@ test "a mark starts no move, and the page that it copies is young again" {
 
   // Without the mark, page 0 would have moved after the fifth write.
   for _ in 4..7 { device.write(1, "lark") }
-  expect device.costs() == costs_without_moves(8)
+  expect device.costs() == costs(0, 0, 8)
   device.write(1, "lark")
   expect device.costs().completed_moves == 1
 }
@@ -221,7 +196,7 @@ test "a mark on a page that used to hold data leaves that data's new frame alone
   device.write(0, "wren")
   device.write(0, "lark")
   device.mark_faulty(0, 0)
-  expect homes(device, 0) == [1] and device.costs() == costs_without_moves(2)
+  expect homes(device, 0) == [1] and device.costs() == costs(0, 0, 2)
   expect faults(device, 0) == [0] and faults(device, 1).is_empty()
 }
 

@@ -4,6 +4,7 @@
 
 import pagepair { Census, Config, Costs, Device, PageReport }
 import random
+import ../helpers { UpTo9Pages }
 
 type PlainCell { bit: Bool = false, flips_left: Int }
 
@@ -242,12 +243,11 @@ fn compare(config: Config, mean: Int, seed: Int, steps: Size, marks: F64 = 0.0) 
   device
 }
 
-type FewPages = Int where 2 <= it <= 9
 type FewBytes = Int where 1 <= it <= 12
 type FewSpares = Int where 0 <= it <= 5
 
 test "any small device agrees with the model" (
-  physical_pages: FewPages,
+  physical_pages: UpTo9Pages,
   page_size: FewBytes,
   spare_cells: FewSpares,
   pairs_pages: Bool,
@@ -272,7 +272,7 @@ test "a device agrees with the model until its pairs have worn out too" {
 type ShortInterval = Int where 1 <= it <= 5
 
 test "any small device that levels agrees with the model" (
-  physical_pages: FewPages,
+  physical_pages: UpTo9Pages,
   page_size: FewBytes,
   spare_cells: FewSpares,
   pairs_pages: Bool,
@@ -299,7 +299,7 @@ test "a device that levels agrees with the model through completed and abandoned
 }
 
 test "any small device with marks agrees with the model" (
-  physical_pages: FewPages,
+  physical_pages: UpTo9Pages,
   page_size: FewBytes,
   spare_cells: FewSpares,
   pairs_pages: Bool,

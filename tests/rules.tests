@@ -2,6 +2,7 @@
 
 import pagepair { Config, Device, PageReport, Wear }
 import random
+import ../helpers { Few, UpTo9Pages }
 
 fn share_a_fault(a: PageReport, b: PageReport) -> Bool {
   a.faulty_bytes.any(position => b.faulty_bytes.has(position))
@@ -128,12 +129,10 @@ fn exercise(config: Config, wear: Wear, steps: Size, mark_share: F64 = 0.0) -> I
   rematches
 }
 
-type FewPages = Int where 2 <= it <= 9
 type FewBytes = Int where 1 <= it <= 140
-type Few = Int where 0 <= it <= 12
 
 test "the rules hold on any small device" (
-  physical_pages: FewPages,
+  physical_pages: UpTo9Pages,
   page_size: FewBytes,
   spare_cells: Few,
   pairs_pages: Bool,
@@ -152,7 +151,7 @@ test "the rules hold through a long life with many rematches" {
 }
 
 test "the rules hold on any small device that levels" (
-  physical_pages: FewPages,
+  physical_pages: UpTo9Pages,
   page_size: FewBytes,
   spare_cells: Few,
   pairs_pages: Bool,
@@ -171,7 +170,7 @@ test "the rules hold through a long life with leveling" {
 }
 
 test "the rules hold on any small device with marks" (
-  physical_pages: FewPages,
+  physical_pages: UpTo9Pages,
   page_size: FewBytes,
   spare_cells: Few,
   pairs_pages: Bool,

@@ -1,17 +1,5 @@
-import pagepair { Config, Device }
-
-const ones: List<u8> = [0xff, 0xff, 0xff, 0xff]
-
-// Four pages of four bytes, where no cell wears out but the dead ones of page 0. A page's spares
-// are cells 32 and up.
-fn device_with(spare_cells: Size, dead: [Int]) -> Device {
-  config = Config { physical_pages: 4, page_size: 4, spare_cells }
-  Device.with_endurances(config, (page, cell) => if page == 0 and dead.has(cell) {
-    0
-  } else {
-    1000
-  })
-}
+import pagepair { Device }
+import ../helpers { device_with, ones }
 
 fn write_ones(edit device: Device) {
   device.write(0, ones)
@@ -19,7 +7,7 @@ fn write_ones(edit device: Device) {
 }
 
 test "the last spare goes to a byte that it can save, and so the page finds a partner" {
-  var device = device_with(spare_cells: 1, dead: [0, 1, 8])
+  var device = device_with(4, spare_cells: 1, dead: [(0, 0), (0, 1), (0, 8)])
   device.mark_faulty(3, 1)
   write_ones(edit device)
   page = device.inspect()[0]
@@ -28,21 +16,21 @@ test "the last spare goes to a byte that it can save, and so the page finds a pa
 }
 
 test "two spares mend one byte, rather than half of each of two" {
-  var device = device_with(spare_cells: 2, dead: [0, 1, 8, 9])
+  var device = device_with(4, spare_cells: 2, dead: [(0, 0), (0, 1), (0, 8), (0, 9)])
   write_ones(edit device)
   page = device.inspect()[0]
   expect page.spares_used == 2 and page.faulty_bytes == [1]
 }
 
 test "a byte whose spare is dead gets the next one too" {
-  var device = device_with(spare_cells: 2, dead: [0, 8, 32])
+  var device = device_with(4, spare_cells: 2, dead: [(0, 0), (0, 8), (0, 32)])
   write_ones(edit device)
   page = device.inspect()[0]
   expect page.spares_used == 2 and page.faulty_bytes == [1]
 }
 
 test "with enough spares every byte is saved, in one physical write" {
-  var device = device_with(spare_cells: 3, dead: [0, 1, 8])
+  var device = device_with(4, spare_cells: 3, dead: [(0, 0), (0, 1), (0, 8)])
   write_ones(edit device)
   page = device.inspect()[0]
   expect page.logical_page == 0 and page.spares_used == 3 and page.faulty_bytes.is_empty()

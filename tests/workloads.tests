@@ -1,5 +1,6 @@
 import pagepair { Config, Device, Wear, Workload }
 import random
+import ../helpers { Few, UpTo12Pages }
 
 fn large_device(leveling_interval: Size = 0) -> Device {
   config = Config { physical_pages: 64, page_size: 32, spare_cells: 6, leveling_interval }
@@ -104,12 +105,10 @@ fn run_plainly(edit device: Device, workload: Workload) -> List<Size> {
   refusals
 }
 
-type FewPages = Int where 2 <= it <= 12
-type Few = Int where 0 <= it <= 12
 type Percent = Int where 0 <= it <= 100
 
 test "a workload discards, fills in order, draws pages, and gives up the last at each refusal" (
-  physical_pages: FewPages,
+  physical_pages: UpTo12Pages,
   leveling_interval: Few,
   mean: Few,
   stored_first: List<Few>,
