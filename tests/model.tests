@@ -188,9 +188,9 @@ fn Model.costs(self) -> Costs {
   }
 }
 
-// Takes the same random steps on a device and on the model, and returns the device. `marks` is the
-// share of the steps that mark a byte.
-fn compare(config: Config, mean: Int, seed: Int, steps: Size, marks: F64 = 0.0) -> Device {
+// Takes the same random steps on a device and on the model, and returns the device. `mark_share` is
+// the share of the steps that mark a byte.
+fn compare(config: Config, mean: Int, seed: Int, steps: Size, mark_share: F64 = 0.0) -> Device {
   var rng = random.new(seed)
   endurances = List.filled_by(config.physical_pages, _ => {
     List.filled_by(
@@ -204,7 +204,7 @@ fn compare(config: Config, mean: Int, seed: Int, steps: Size, marks: F64 = 0.0) 
   var changes: List<Census> = [model.census(0)]
   for _ in 0..steps {
     page = rng.below(config.physical_pages - 1)
-    if marks > 0.0 and rng.chance(marks) {
+    if mark_share > 0.0 and rng.chance(mark_share) {
       (physical_page, position) = (rng.below(config.physical_pages), rng.below(config.page_size))
       before = model.census(writes)
       if model.mark(physical_page, position, writes) {
@@ -245,21 +245,40 @@ fn compare(config: Config, mean: Int, seed: Int, steps: Size, marks: F64 = 0.0) 
 
 type FewBytes = Int where 1 <= it <= 12
 type FewSpares = Int where 0 <= it <= 5
+type ShortInterval = Int where 1 <= it <= 5
 
-test "any small device agrees with the model" (
+type SmallDevice {
   physical_pages: UpTo9Pages,
   page_size: FewBytes,
   spare_cells: FewSpares,
   pairs_pages: Bool,
-  mean: u8,
   seed: Int,
+}
+
+fn SmallDevice.expect_model(self, mean: Int, leveling_interval: Size = 0, mark_share: F64 = 0.0) {
+  SmallDevice { physical_pages, page_size, spare_cells, pairs_pages, seed } = self
+  config = Config { physical_pages, page_size, spare_cells, pairs_pages, leveling_interval }
+  _ = compare(config, mean, seed, steps: 60, mark_share)
+}
+
+test "any small device agrees with the model" (small: SmallDevice, mean: u8) {
+  small.expect_model(mean % 32)
+}
+
+test "any small device that levels agrees with the model" (
+  small: SmallDevice,
+  mean: u8,
+  leveling_interval: ShortInterval,
 ) {
-  _ = compare(
-    Config { physical_pages, page_size, spare_cells, pairs_pages },
-    mean % 32,
-    seed,
-    steps: 60,
-  )
+  small.expect_model(mean % 64, leveling_interval)
+}
+
+test "any small device with marks agrees with the model" (
+  small: SmallDevice,
+  mean: u8,
+  interval: u8,
+) {
+  small.expect_model(mean % 64, leveling_interval: interval % 4, mark_share: 0.2)
 }
 
 test "a device agrees with the model until its pairs have worn out too" {
@@ -267,21 +286,6 @@ test "a device agrees with the model until its pairs have worn out too" {
   history = compare(config, mean: 60, seed: each(1, 2), steps: 1500).history()
   expect history.any(census => census.pairs >= 6)
   expect history.last() is some(last) and last.capacity() == 0
-}
-
-type ShortInterval = Int where 1 <= it <= 5
-
-test "any small device that levels agrees with the model" (
-  physical_pages: UpTo9Pages,
-  page_size: FewBytes,
-  spare_cells: FewSpares,
-  pairs_pages: Bool,
-  leveling_interval: ShortInterval,
-  mean: u8,
-  seed: Int,
-) {
-  config = Config { physical_pages, page_size, spare_cells, pairs_pages, leveling_interval }
-  _ = compare(config, mean % 64, seed, steps: 60)
 }
 
 test "a device that levels agrees with the model through completed and abandoned moves" {
@@ -298,20 +302,6 @@ test "a device that levels agrees with the model through completed and abandoned
   expect devices.all(device => device.census().capacity() == 0)
 }
 
-test "any small device with marks agrees with the model" (
-  physical_pages: UpTo9Pages,
-  page_size: FewBytes,
-  spare_cells: FewSpares,
-  pairs_pages: Bool,
-  interval: u8,
-  mean: u8,
-  seed: Int,
-) {
-  leveling_interval = interval % 4
-  config = Config { physical_pages, page_size, spare_cells, pairs_pages, leveling_interval }
-  _ = compare(config, mean % 64, seed, steps: 60, marks: 0.2)
-}
-
 test "a device that's marked all through its life agrees with the model" {
   config = Config {
     physical_pages: 12,
@@ -320,7 +310,7 @@ test "a device that's marked all through its life agrees with the model" {
     leveling_interval: each(0, 2),
   }
 
-  history = compare(config, mean: 150, seed: each(1, 2), steps: 1500, marks: 0.1).history()
+  history = compare(config, mean: 150, seed: each(1, 2), steps: 1500, mark_share: 0.1).history()
   expect history.any(census => census.pairs >= 5)
   expect history.last() is some(last) and last.capacity() == 0
 }

@@ -131,17 +131,32 @@ fn exercise(config: Config, wear: Wear, steps: Size, mark_share: F64 = 0.0) -> I
 
 type FewBytes = Int where 1 <= it <= 140
 
-test "the rules hold on any small device" (
+type SmallDevice {
   physical_pages: UpTo9Pages,
   page_size: FewBytes,
   spare_cells: Few,
   pairs_pages: Bool,
-  mean: Few,
   deviation: Few,
   seed: Int,
-) {
-  config = Config { physical_pages, page_size, spare_cells, pairs_pages }
-  _ = exercise(config, Wear { mean, deviation, seed }, steps: 80)
+}
+
+fn SmallDevice.expect_rules(self, mean: Size, leveling_interval: Size = 0, mark_share: F64 = 0.0) {
+  SmallDevice { physical_pages, page_size, spare_cells, pairs_pages, deviation, seed } = self
+  config = Config { physical_pages, page_size, spare_cells, pairs_pages, leveling_interval }
+  _ = exercise(config, Wear { mean, deviation, seed }, steps: 80, mark_share)
+}
+
+// Each kind has its own test, since one test for all three would try a third as many devices.
+test "the rules hold on any small device" (small: SmallDevice, mean: Few) {
+  small.expect_rules(mean)
+}
+
+test "the rules hold on any small device that levels" (small: SmallDevice, leveling_interval: Few) {
+  small.expect_rules(mean: 20, leveling_interval)
+}
+
+test "the rules hold on any small device with marks" (small: SmallDevice, leveling_interval: Few) {
+  small.expect_rules(mean: 20, leveling_interval, mark_share: 0.25)
 }
 
 test "the rules hold through a long life with many rematches" {
@@ -150,36 +165,10 @@ test "the rules hold through a long life with many rematches" {
   expect rematches >= 20
 }
 
-test "the rules hold on any small device that levels" (
-  physical_pages: UpTo9Pages,
-  page_size: FewBytes,
-  spare_cells: Few,
-  pairs_pages: Bool,
-  leveling_interval: Few,
-  deviation: Few,
-  seed: Int,
-) {
-  config = Config { physical_pages, page_size, spare_cells, pairs_pages, leveling_interval }
-  _ = exercise(config, Wear { mean: 20, deviation, seed }, steps: 80)
-}
-
 test "the rules hold through a long life with leveling" {
   config = Config { physical_pages: 24, page_size: 64, leveling_interval: each(1, 7) }
   rematches = exercise(config, Wear { mean: 60, deviation: 15 }, steps: 2000)
   expect rematches >= 20
-}
-
-test "the rules hold on any small device with marks" (
-  physical_pages: UpTo9Pages,
-  page_size: FewBytes,
-  spare_cells: Few,
-  pairs_pages: Bool,
-  leveling_interval: Few,
-  deviation: Few,
-  seed: Int,
-) {
-  config = Config { physical_pages, page_size, spare_cells, pairs_pages, leveling_interval }
-  _ = exercise(config, Wear { mean: 20, deviation, seed }, steps: 80, mark_share: 0.25)
 }
 
 test "the rules hold through a long life with marks" {
