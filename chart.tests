@@ -34,6 +34,13 @@ test "the SVG steps down where capacity was lost, and escapes its labels" {
   expect file.contains(">200</text>") and file.contains(">1,000</text>")
 }
 
+test "a chart of the later part of a history starts at write 0" {
+  lines = text([Series { label: "later", history: life("whole").history[1..] }]).lines()
+  expect lines[7] == " 40% |{".".repeat(60)}"
+  expect lines[11] == "  0% |{" ".repeat(60)}."
+  expect lines[1..12].sum(line => line.count(".")) == 61
+}
+
 test "a line stops where its history does" {
   expect life("short").heights(4000, 8, 10) == [9, 4, 0]
 }
@@ -149,6 +156,15 @@ test "the first 24 series each look like no other, however many follow" {
     expect looks.size == lives.size
     for look in looks.first_items(24) { expect looks.count(other => other == look) == 1 }
   }
+}
+
+test "the series after the 24th are question marks, or gray" {
+  lives = List.filled(26, life("same"))
+  expect text(lives).lines()[14 + 23..] == ["      S same", "      ? same", "      ? same"]
+
+  paths = svg(lives).lines().filter(line => line.contains(" h24' "))
+  expect paths.size == 26
+  for index, path in paths { expect path.contains("stroke='#888'") == (index >= 24) }
 }
 
 test "no label puts a character in the SVG that XML forbids" {

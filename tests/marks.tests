@@ -229,3 +229,43 @@ test "a chart starts at the capacity before any marks, and drops at once" {
   lines = chart.text([Series { label: "marked", history: device.history() }]).lines()
   expect lines[1] == "100% |." and lines[6] == " 50% | {".".repeat(60)}"
 }
+
+test "a mark can raise the capacity" {
+  var device = device_with(4)
+  for (number, position) in [(0, 0), (1, 1), (2, 2), (3, 2)] {
+    device.mark_faulty(number, position)
+  }
+
+  expect device.census().capacity() == 0
+
+  device.mark_faulty(0, 1)
+  expect roles(device) == [:paired(2), :paired(3), :paired(0), :paired(1)]
+  expect device.census().capacity() == 1
+
+  history = device.history()
+  expect history.size == 6 and history.all(entry => entry.writes == 0)
+  expect history[4..] == [census(0, 0, 1, 2), census(0, 0, 2, 0)]
+}
+
+test "a spare stays used when its byte is marked" {
+  var device = device_with(3, spare_cells: 1, dead: [(0, 0)])
+  device.write(0, ones)
+  device.mark_faulty(0, 0)
+  report = device.inspect()[0]
+  expect report.role == :unpaired and report.spares_used == 1 and report.faulty_bytes == [0]
+  expect homes(device, 0) == [1] and device.read(0) == ones
+  expect device.costs() == costs(0, 0, 2)
+}
+
+test "a refused mark leaves a page's age alone" {
+  var device = device_with(4, leveling_interval: 1)
+  for logical_page in 0..3 { device.write(logical_page, "wren") }
+  device.mark_faulty(3, 0)
+  expect device.mark_faulty(0, 0) fails :no_replacement
+
+  device.discard(2)
+  device.write(1, "lark")
+  expect homes(device, 0) == [0] and device.costs() == costs(0, 0, 4)
+  device.write(1, "lark")
+  expect homes(device, 0) == [2] and device.costs() == costs(1, 0, 6)
+}
