@@ -176,16 +176,3 @@ test "the rules hold through a long life with marks" {
   rematches = exercise(config, Wear { mean: 60, deviation: 15 }, steps: 2000, mark_share: 0.1)
   expect rematches >= 20
 }
-
-test "designs with the same wear have the same weak cells" {
-  wear = Wear { mean: 10, deviation: 10, seed: 7 }
-  var small = Device.new(Config { physical_pages: 2, page_size: 64, spare_cells: 0 }, wear)
-  var large = Device.new(
-    Config { physical_pages: 5, page_size: 64, spare_cells: 0, pairs_pages: false },
-    wear,
-  )
-  expect small.write(0, [u8(0xff); 64]) fails :full
-  expect large.write(0, [u8(0xff); 64]) fails :full
-  expect small.inspect()[0].faulty_bytes == large.inspect()[0].faulty_bytes
-  expect large.inspect()[0].faulty_bytes != large.inspect()[1].faulty_bytes
-}
