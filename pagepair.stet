@@ -256,7 +256,8 @@ fn Device.place(edit self, page: Size, contents: [u8], since: Int) -> Bool {
 
   // A page becomes the newest when it gets a frame, and otherwise keeps its age.
   claim if result and @config.levels() {
-    @ages.order == ages.left_out(old @ages.order, page) + [page] and @ages.since(page) == since
+    @ages.order() == ages.left_out((old @ages).order(), page) + [page]
+      and @ages.since(page) == since
   } else {
     identical(@ages, old @ages)
   }
