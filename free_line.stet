@@ -2,6 +2,7 @@
 // finding a page's frame or taking it out takes no search.
 
 import ./frame { Frame }
+import ./hints { Hints }
 import ./line { Line, are_distinct }
 
 pub type FreeLine {
@@ -10,8 +11,7 @@ pub type FreeLine {
   pub readonly line: Line,
   // The slot that was emptied last is reused first, while it's still in the cache.
   empty_slots: List<Size> = [],
-  // The slot that each physical page was last put in.
-  slot_of: List<Size>,
+  hints: Hints,  // into `slots`
   pub readonly size: Size = 0,
   // The frames in those slots, in the same order.
   pub readonly frames: ProofOnly<List<Frame>> = proof_only([]),
@@ -23,12 +23,9 @@ pub type FreeLine {
   claim every slot in @empty_slots { @slots.get(slot) is some(none) }
   claim every slot, entry in @slots { entry is none or @line.order.has(slot) }
   claim every i, slot in @line.order { identical(@slots.get(slot), some(some(@frames[i]))) }
-  claim every i, frame in @frames {
-    @slot_of.get(frame.first_page()) == @line.order[i]
-      and @slot_of.get(frame.last_page()) == @line.order[i]
-  }
+  claim every i, frame in @frames { @hints.lead_to(frame, @line.order[i]) }
 
-pub spec fn FreeLine.physical_pages(self) -> Int { @slot_of.size }
+pub spec fn FreeLine.physical_pages(self) -> Int { @hints.size() }
 
 // How many of the line's pages have this number.
 pub spec fn FreeLine.count_of(self, number: Int) -> Int {
@@ -42,7 +39,7 @@ pub spec fn FreeLine.index_of(self, slot: Size) -> Int { @line.order.find(slot) 
 pub fn FreeLine.new(physical_pages: Size) -> FreeLine {
   claim result.size == 0 and result.physical_pages() == physical_pages
 
-  FreeLine { line: Line.new(0), slot_of: List.filled(physical_pages, 0) }
+  FreeLine { line: Line.new(0), hints: Hints.new(physical_pages) }
 }
 
 pub fn FreeLine.is_empty(self) -> Bool { @size == 0 }
@@ -57,8 +54,7 @@ pub fn FreeLine.find(self, number: Size) -> Size? {
     @count_of(number) == 0
   }
 
-  slot = @slot_of[number]
-  if @slots.get(slot) is some(some(frame)) and frame.has_page(number) { slot } else { none }
+  @hints.find_frame(number, @slots)
 }
 
 pub fn FreeLine.get(self, slot: Size) -> read Frame {
@@ -94,8 +90,7 @@ pub inline fn FreeLine.push(edit self, take frame: Frame) {
   }
 
   @frames = proof_only(@frames + [frame])
-  @slot_of[frame.first_page()] = slot
-  @slot_of[frame.last_page()] = slot
+  @hints.set_frame(frame, slot)
   @slots[slot] = frame
   @line.push(slot)
   @size += 1

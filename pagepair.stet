@@ -14,6 +14,7 @@ import ./ages { Ages }
 import ./cells
 import ./counts { too_many_writes }
 import ./frame { Frame }
+import ./hints { Hints }
 import ./page { Page }
 import ./pool { Pool }
 import ./workload
@@ -60,8 +61,7 @@ pub type Device {
   pub readonly config: Config,
   // The frame that holds each logical page, if that page is stored.
   frames: List<Frame?>,
-  // The logical page that each physical page was last given, so that a mark needs no search.
-  last_served: List<Size>,
+  hints: Hints,  // into `frames`
   pool: Pool,
   ages: Ages,
   writes: Size = 0,
@@ -85,11 +85,9 @@ pub type Device {
   claim every number: Size { @count_of(number) == Int(number < @config.physical_pages) }
 
   // A page that holds data can be found by its number.
-  claim @last_served.size == @pool.physical_pages() == @config.physical_pages
+  claim @hints.size() == @pool.physical_pages() == @config.physical_pages
   claim every page, entry in @frames {
-    if entry is some(frame) {
-      @last_served.get(frame.first_page()) == page and @last_served.get(frame.last_page()) == page
-    }
+    if entry is some(frame) { @hints.lead_to(frame, page) }
   }
 
   // The two facts that let `census` answer without counting.
@@ -160,8 +158,8 @@ pub fn Device.with_endurances(config: Config, endurance_of: fn(Size, Size) -> En
 
   frames: List<Frame?> = List.filled_by(config.physical_pages - 1, _ => none)
   start = Census { writes: 0, single_pages: config.physical_pages, pairs: 0, unpaired_pages: 0 }
-  last_served = List<Size>.filled(config.physical_pages, 0)
-  Device { config, frames, last_served, pool, ages: Ages.new(frames.size), changes: [start] }
+  hints = Hints.new(config.physical_pages)
+  Device { config, frames, hints, pool, ages: Ages.new(frames.size), changes: [start] }
 }
 
 // Logical pages are numbered from 0 to just below this. Wear limits how many of them can be stored
@@ -268,8 +266,7 @@ fn Device.place(edit self, page: Size, contents: [u8], since: Int) -> Bool {
   frame = @pool.store(contents, reserve) else return false
   proof holds_no_data(old self, frame.first_page())
   proof holds_no_data(old self, frame.last_page())
-  @last_served[frame.first_page()] = page
-  @last_served[frame.last_page()] = page
+  @hints.set_frame(frame, page)
   if replace(edit @frames[page], frame) is some(earlier) { @pool.release(earlier) }
   if @config.levels() { @ages.renew(page, since) }
   prove every other, entry in @frames {

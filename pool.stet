@@ -3,6 +3,7 @@
 import ./counts { too_many_writes }
 import ./frame { Frame }
 import ./free_line { FreeLine }
+import ./hints { Hints }
 import ./page { Page }
 
 pub type Pool {
@@ -13,8 +14,7 @@ pub type Pool {
   // Damaged pages with no partner, longest waiting first. They never lose a fault, so no two of
   // them ever need to be compared again.
   pub readonly unpaired: List<Page> = [],
-  // The index at which each waiting page was last seen, so that a mark needs no search.
-  seen_at: List<Size>,
+  hints: Hints,  // into `unpaired`
   // This includes the pairs that have left the pool to hold data.
   pub readonly pair_count: Size = 0,
   // Every write to a physical page, wherever that page is now.
@@ -25,7 +25,7 @@ pub type Pool {
   claim @lent_pairs() >= 0
 
   // No page is here twice, so each can be found by its number.
-  claim @free.physical_pages() == @seen_at.size
+  claim @free.physical_pages() == @hints.size()
   claim every number: Size { @count_of(number) <= Int(number < @physical_pages()) }
 
   // No two pages are left waiting that could serve as a pair.
@@ -85,12 +85,12 @@ pub spec fn Pool.can_take(self, frame: Frame) -> Bool {
   }
 }
 
-pub spec fn Pool.physical_pages(self) -> Int { @seen_at.size }
+pub spec fn Pool.physical_pages(self) -> Int { @hints.size() }
 
 // An empty pool, for the pages whose numbers are below `physical_pages`.
 pub fn Pool.new(physical_pages: Size, page_size: Size, pairs_pages: Bool) -> Pool {
-  seen_at = List<Size>.filled(physical_pages, 0)
-  Pool { page_size, pairs_pages, free: FreeLine.new(physical_pages), seen_at }
+  hints = Hints.new(physical_pages)
+  Pool { page_size, pairs_pages, free: FreeLine.new(physical_pages), hints }
 }
 
 // A page without faults serves alone. A damaged one is paired with the first waiting page that it
@@ -131,7 +131,7 @@ pub fn Pool.add(edit self, take page: Page) {
     @free.push(:pair(@unpaired.remove(index), page))
     @pair_count += 1
   } else {
-    @seen_at[page.number] = @unpaired.size
+    @hints.set(page.number, @unpaired.size)
     @unpaired.push(page)
   }
 }
@@ -204,18 +204,26 @@ pub fn Pool.mark_faulty(edit self, number: Size, position: Size) {
   }
 }
 
-// Waiting pages move up when an earlier one gets a partner. Their indexes are corrected only here,
-// so that writes don't pay for it, and marks pay at most once for each new pair.
+// Unlike frames, waiting pages change their index: they move up when an earlier one gets a partner.
+// Their hints are corrected only here, so that writes don't pay for it, and marks pay at most once
+// for each new pair.
 fn Pool.find_waiting(edit self, number: Size) -> Size {
   proved require @unpaired.any(page => page.number == number)
   claim never panics
   claim @unpaired.get(result)?.number == number
-  claim identical(self, Pool { ..old self, seen_at: @seen_at })
-    and @seen_at.size == old @seen_at.size
+  claim identical(self, Pool { ..old self, hints: @hints }) and @hints.size() == (old @hints).size()
 
-  if @unpaired.get(@seen_at[number])?.number == number { return @seen_at[number] }
-  for index, page in @unpaired { @seen_at[page.number] = index }
-  @unpaired.find_where(page => page.number == number) else panic("the page is waiting")
+  if @unpaired.get(@hints.get(number))?.number != number {
+    for index, page in @unpaired {
+      invariant if @unpaired[..index].any(earlier => earlier.number == number) {
+        @unpaired.get(@hints.get(number))?.number == number
+      }
+
+      @hints.set(page.number, index)
+    }
+  }
+
+  @hints.get(number)
 }
 
 // Writes to one free frame after another, and hands over the first that holds the contents. Returns

@@ -81,6 +81,5 @@ fn Device.page_served_by(self, number: Size) -> Size? {
   claim never panics
   claim if result is some(page) { @serves(number, page) } else { @pool.count_of(number) == 1 }
 
-  page = @last_served[number]
-  if @frames.get(page) is some(some(frame)) and frame.has_page(number) { page } else { none }
+  @hints.find_frame(number, @frames)
 }
