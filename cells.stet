@@ -89,15 +89,15 @@ spec fn counted_down(
   planes: [List<u8>],
   borrows: [u8],
   before: [List<u8>],
-  marked: [u8],
+  borrows_before: [u8],
   at: Int,
   bit: Int,
 ) -> Bool {
-  rest = count_from(before, 0, at, bit) - Int(is_set(marked, at, bit))
+  rest = count_from(before, 0, at, bit) - Int(is_set(borrows_before, at, bit))
   is_set(borrows, at, bit) == (rest < 0) and (rest < 0 or count_from(planes, 0, at, bit) == rest)
 }
 
-// Subtracts 1 from each count that's marked in `borrows`, and leaves marked those that were 0.
+// Subtracts 1 from each count whose bit is set in `borrows`. The bit stays set if the count was 0.
 fn count_down(edit planes: [List<u8>], edit borrows: [u8]) {
   proved require every plane in planes { plane.size == borrows.size }
   claim never panics

@@ -37,7 +37,7 @@ pub fn csv_table(lives: [Series]) -> Text {
 
 const text_columns = 60
 const text_rows = 10
-const marks = ".+#ox*ABCDEFGHIJKLMNPQRS".char_list()
+const symbols = ".+#ox*ABCDEFGHIJKLMNPQRS".char_list()
 
 // A chart for a terminal. Where series meet, the later one is on top. Any after the 24th are drawn
 // as question marks.
@@ -45,9 +45,12 @@ pub fn text(lives: [Series]) -> Text {
   end = longest_life(lives)
   var grid = List.filled(text_rows + 1, List<Text>.filled(text_columns + 1, " ")), legend = ""
   for index, life in lives {
-    mark = "{marks.get(index) else '?'}"
-    for column, height in life.heights(end, text_columns, text_rows) { grid[height][column] = mark }
-    legend.add("      {mark} {life.label}\n")
+    symbol = "{symbols.get(index) else '?'}"
+    for column, height in life.heights(end, text_columns, text_rows) {
+      grid[height][column] = symbol
+    }
+
+    legend.add("      {symbol} {life.label}\n")
   }
 
   var out = "{title}\n"

@@ -62,7 +62,7 @@ fn longer_life() -> Series {
   Series { label: "longer", history }
 }
 
-test "series share the longest one's scale in the text chart, and each has its own mark" {
+test "series share the longest one's scale in the text chart, and each has its own symbol" {
   lines = text([longer_life(), life("shorter")]).lines()
   expect lines[2] == " 90% |{"+".repeat(28)}"
   expect lines[6] == " 50% |{".".repeat(60)}"

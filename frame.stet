@@ -2,7 +2,8 @@
 
 import ./page { Page }
 
-// Both pages of a pair get every write, so each has the bytes that the other has lost.
+// Both pages of a pair get every write, so each has the bytes that the other has lost. The first is
+// the primary and the second its backup, which is read only where the primary is faulty.
 pub type Frame = single(Page) | pair(Page, Page)
 
 // Whether the frame can still hold a byte at every position.
@@ -47,14 +48,14 @@ pub fn Frame.page_count(self) -> Size {
   if @is_pair() { 2 } else { 1 }
 }
 
-pub fn Frame.first_page(self) -> Size {
+pub fn Frame.primary_number(self) -> Size {
   match self {
     :single(page) | :pair(page, _) => page.number
   }
 }
 
-// For a single page, this is the same as the first.
-pub fn Frame.last_page(self) -> Size {
+// A single page has no backup, so this is its own number.
+pub fn Frame.backup_number(self) -> Size {
   match self {
     :single(page) | :pair(_, page) => page.number
   }
@@ -161,9 +162,9 @@ pub fn Frame.write(edit self, contents: [u8]) {
   }
 }
 
-// Whether the frame has this byte on another page than the one with this number.
-pub fn Frame.can_lose(self, number: Size, position: Size) -> Bool {
-  // A sound frame can do without a byte that it has already lost.
+// Whether the page with this number has a partner whose byte at this position is sound.
+pub fn Frame.partner_has_byte(self, number: Size, position: Size) -> Bool {
+  // In a sound frame, the partner has each byte that a page has already lost.
   claim if @is_sound() and @count_of(number) == 1 and @faults_at(number, position) > 0 { result }
 
   match self {
@@ -190,7 +191,7 @@ pub fn Frame.mark_faulty(edit self, number: Size, position: Size) {
     }
   }
 
-  claim if (old self).is_sound() and (old self).can_lose(number, position) {
+  claim if (old self).is_sound() and (old self).partner_has_byte(number, position) {
     @is_sound() and if (old self).is_mirrored() { @is_mirrored() and @read() == (old self).read() }
   }
 

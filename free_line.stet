@@ -75,14 +75,15 @@ pub fn FreeLine.slots_in_order(self) -> List<Size> {
 
 // Adds a frame at the back.
 pub inline fn FreeLine.push(edit self, take frame: Frame) {
-  proved require frame.first_page() < @physical_pages() and frame.last_page() < @physical_pages()
-  proved require @count_of(frame.first_page()) == 0 and @count_of(frame.last_page()) == 0
+  proved require frame.primary_number() < @physical_pages()
+    and frame.backup_number() < @physical_pages()
+  proved require @count_of(frame.primary_number()) == 0 and @count_of(frame.backup_number()) == 0
   claim never panics
   claim identical(@frames, old @frames + [old frame])
   claim @physical_pages() == (old self).physical_pages()
 
-  prove every other in @frames { other.count_of(frame.first_page()) == 0 }
-  prove every other in @frames { other.count_of(frame.last_page()) == 0 }
+  prove every other in @frames { other.count_of(frame.primary_number()) == 0 }
+  prove every other in @frames { other.count_of(frame.backup_number()) == 0 }
   slot = @empty_slots.pop() else @slots.size
   if slot == @slots.size {
     @slots.push(none)

@@ -20,7 +20,7 @@ pub spec fn Hints.size(self) -> Int { @indexes.size }
 
 // Whether the hints for the frame's pages are this index.
 pub spec fn Hints.lead_to(self, frame: Frame, index: Int) -> Bool {
-  @indexes.get(frame.first_page()) == index and @indexes.get(frame.last_page()) == index
+  @indexes.get(frame.primary_number()) == index and @indexes.get(frame.backup_number()) == index
 }
 
 pub fn Hints.get(self, number: Size) -> Size {
@@ -36,10 +36,10 @@ pub fn Hints.set(edit self, number: Size, index: Size) {
 }
 
 pub inline fn Hints.set_frame(edit self, frame: Frame, index: Size) {
-  proved require frame.first_page() < @size() and frame.last_page() < @size()
+  proved require frame.primary_number() < @size() and frame.backup_number() < @size()
 
-  @set(frame.first_page(), index)
-  @set(frame.last_page(), index)
+  @set(frame.primary_number(), index)
+  @set(frame.backup_number(), index)
 }
 
 // Follows a page's hint, and returns its index if the frame there has the page. Where frames never

@@ -10,7 +10,7 @@ type Patch { position: Size, mask: u8, spare: Cell }
 // A page is unique, so the compiler rejects any code that would put it in two places.
 pub unique type Page {
   pub readonly number: Size,
-  // The bytes that were marked by hand, or have a stuck cell for which no spare was left.
+  // The bytes that a caller marked, or have a stuck cell for which no spare was left.
   pub readonly faults: FaultMap,
   cells: CellArray,
   // When a spare sticks too, a later patch of the same cell overrides it.
@@ -24,7 +24,7 @@ pub unique type Page {
     if @faults.has(position) { position < @cells.bytes.size }
   }
 
-  // The spares are used up before any byte is given up, unless it's marked by hand.
+  // The spares are used up before any byte is given up, unless a caller marks it.
   claim every pub method except [mark_faulty] {
     every position: Size {
       if @faults.has(position) { (old @faults).has(position) or @unused_spares.is_empty() }
@@ -92,7 +92,7 @@ spec fn patched(byte: u8, position: Int, patches: [Patch]) -> u8 {
   if patch.spare.bit { earlier | patch.mask } else { earlier & ~patch.mask }
 }
 
-// Gives up a byte. Later writes don't verify it, so no spare is ever spent on it.
+// Gives up a byte that a caller marks. Later writes don't verify it, so no spare is spent on it.
 pub fn Page.mark_faulty(edit self, position: Size) {
   proved require position < @size()
   claim never panics
@@ -114,7 +114,7 @@ pub fn Page.write(edit self, contents: [u8]) {
   claim @writes == old @writes + 1
   claim every position, byte in contents { @faults.has(position) or @read()[position] == byte }
 
-  // No byte is marked without cause, and no fault is forgotten.
+  // No byte becomes faulty without cause, and no fault is forgotten.
   claim every position, byte in contents {
     @faults.has(position) == ((old @faults).has(position) or @read()[position] != byte)
   }
@@ -169,8 +169,8 @@ pub spec fn Page.repairs_left(self) -> Int {
   @unused_spares.size + range_list(0, @size()).count(position => not @faults.has(position))
 }
 
-// Patches a byte's lowest wrong bit until the byte is right, or marks it as faulty once no spare is
-// left. A new spare may be stuck as well, so each patch is verified in its turn.
+// Patches a byte's lowest wrong bit until the byte is right, or gives the byte up as faulty once no
+// spare is left. A new spare may be stuck as well, so each patch is verified in its turn.
 fn Page.repair(edit self, position: Size, stored: u8, contents: [u8]) {
   require position < @size()
   proved require contents.size == @size()

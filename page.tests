@@ -21,7 +21,7 @@ test "a cell that holds the right bit costs no spare" {
   expect page.spares_used() == 0
 }
 
-test "once the spares are used up, a byte is marked faulty and the patches go on working" {
+test "once the spares are used up, a byte becomes faulty and the patches go on working" {
   var page = page_with([0, 9], spare_cells: 1)
   page.write([0xff, 0xff])
   expect page.faults.positions() == [1]

@@ -3,6 +3,10 @@
 //
 // This file has the device itself: making one, reading, writing and discarding. Each of its other
 // jobs has a part in device/.
+//
+// Outside the tests, a `page` is a Page, a `number` or a `physical_page` is a Page's number,
+// and a `logical_page` is the number under which a caller stores data. Only `read`, `write` and
+// `discard` call that last one `page`, since callers may pass it by that label.
 
 pub module
 
@@ -86,8 +90,8 @@ pub type Device {
 
   // A page that holds data can be found by its number.
   claim @hints.size() == @pool.physical_pages() == @config.physical_pages
-  claim every page, entry in @frames {
-    if entry is some(frame) { @hints.lead_to(frame, page) }
+  claim every logical_page, entry in @frames {
+    if entry is some(frame) { @hints.lead_to(frame, logical_page) }
   }
 
   // The two facts that let `census` answer without counting.
@@ -101,8 +105,8 @@ pub type Device {
   // A device that levels knows the age of each stored page. One that doesn't spends no time on
   // them.
   claim @ages.size() == @frames.size
-  claim every page, entry in @frames {
-    (@ages.since(page) is not none) == (@config.levels() and entry is not none)
+  claim every logical_page, entry in @frames {
+    (@ages.since(logical_page) is not none) == (@config.levels() and entry is not none)
   }
 
   // Leveling tries at most one move in each interval.
@@ -132,9 +136,10 @@ pub fn Device.new(config: Config, wear: Wear) -> Device {
   claim result.is_new(config)
 
   // The streams from 0 up are left to workloads with the same seed. Stream 0 is `random.new(seed)`.
-  var streams = List.filled_by(config.physical_pages, page => random.stream(wear.seed, -1 - page))
-  Device.with_endurances(config, (page, _) => {
-    flips = F64(wear.mean) + F64(wear.deviation) * streams[page].normal()
+  var streams =
+    List.filled_by(config.physical_pages, number => random.stream(wear.seed, -1 - number))
+  Device.with_endurances(config, (number, _) => {
+    flips = F64(wear.mean) + F64(wear.deviation) * streams[number].normal()
     flips.round().to_int_clamped(0, cells.max_endurance)
   })
 }
@@ -172,7 +177,7 @@ pub fn Device.read(self, page: Int) -> List<u8>? fails DeviceError {
   claim never panics
   claim succeeds == (0 <= page < @logical_pages())
 
-  @check_number(page)
+  @check_logical_page(page)
   if @frames[page] is some(frame) { frame.read() } else { none }
 }
 
@@ -217,7 +222,7 @@ pub fn Device.write(edit self, page: Int, contents: [u8]) fails DeviceError {
     other == page or (entry is none) == ((old @frames)[other] is none)
   }
 
-  @check_number(page)
+  @check_logical_page(page)
   if contents.size != @config.page_size { fail :wrong_size }
 
   is_placed = @place(page, contents, since: @writes + 1)
@@ -233,46 +238,50 @@ pub fn Device.write(edit self, page: Int, contents: [u8]) fails DeviceError {
 
 // Puts contents in a free frame for a write, a move or a mark, and returns whether any frame held
 // them. The page's age is then counted from `since` acknowledged writes.
-fn Device.place(edit self, page: Size, contents: [u8], since: Int) -> Bool {
-  proved require page < @frames.size and contents.size == @config.page_size
+fn Device.place(edit self, logical_page: Size, contents: [u8], since: Int) -> Bool {
+  proved require logical_page < @frames.size and contents.size == @config.page_size
   claim terminates
   claim never panics except [too_many_writes]
   claim @config == old @config and @writes == old @writes
   claim @completed_moves == old @completed_moves and @abandoned_moves == old @abandoned_moves
   claim @changes == old @changes and @keeps_faults_of(old self)
-  claim if result and (old @frames)[page] is some(earlier) {
+  claim if result and (old @frames)[logical_page] is some(earlier) {
     every number: Size { @pool.count_of(number) >= earlier.count_of(number) }
   }
 
-  claim @stored_pages() == (old self).stored_pages() + Int(result and (old @frames)[page] is none)
-  claim every other, entry in @frames { other == page or identical(entry, (old @frames)[other]) }
+  claim @stored_pages()
+    == (old self).stored_pages() + Int(result and (old @frames)[logical_page] is none)
+  claim every other, entry in @frames {
+    other == logical_page or identical(entry, (old @frames)[other])
+  }
+
   claim if result {
-    @pool.free.size >= 1 and @frames[page] is some(frame) and frame.read() == contents
+    @pool.free.size >= 1 and @frames[logical_page] is some(frame) and frame.read() == contents
   } else {
-    identical(@frames, old @frames) and @pool.free.size <= Int(@frames[page] is none)
+    identical(@frames, old @frames) and @pool.free.size <= Int(@frames[logical_page] is none)
   }
 
   // A page becomes the newest when it gets a frame, and otherwise keeps its age.
   claim if result and @config.levels() {
-    @ages.order() == ages.left_out((old @ages).order(), page) + [page]
-      and @ages.since(page) == since
+    @ages.order() == ages.left_out((old @ages).order(), logical_page) + [logical_page]
+      and @ages.since(logical_page) == since
   } else {
     identical(@ages, old @ages)
   }
 
   // Never write in place. That couldn't be undone, since more cells may stick while the old bytes
   // are put back. So a new page has to leave a frame free, or no page could be overwritten.
-  reserve = if @frames[page] is none { 1 } else { 0 }
+  reserve = if @frames[logical_page] is none { 1 } else { 0 }
   frame = @pool.store(contents, reserve) else return false
-  proof holds_no_data(old self, frame.first_page())
-  proof holds_no_data(old self, frame.last_page())
-  @hints.set_frame(frame, page)
-  if replace(edit @frames[page], frame) is some(earlier) { @pool.release(earlier) }
-  if @config.levels() { @ages.renew(page, since) }
+  proof holds_no_data(old self, frame.primary_number())
+  proof holds_no_data(old self, frame.backup_number())
+  @hints.set_frame(frame, logical_page)
+  if replace(edit @frames[logical_page], frame) is some(earlier) { @pool.release(earlier) }
+  if @config.levels() { @ages.renew(logical_page, since) }
   prove every other, entry in @frames {
     (@ages.since(other) is not none) == (@config.levels() and entry is not none)
   } by {
-    cases other == page
+    cases other == logical_page
   }
 
   true
@@ -290,24 +299,24 @@ pub fn Device.discard(edit self, page: Int) fails DeviceError {
     other == page or @read(other) == (old self).read(other)
   }
 
-  @check_number(page)
+  @check_logical_page(page)
   @forget(page)
 }
 
-fn Device.forget(edit self, page: Int) {
-  proved require 0 <= page < @frames.size
+fn Device.forget(edit self, logical_page: Int) {
+  proved require 0 <= logical_page < @frames.size
   claim never panics
   claim @config == old @config and @changes == old @changes and @costs() == (old self).costs()
   claim @census() == (old self).census() and @keeps_faults_of(old self)
-  claim @pool.free.size == old @pool.free.size + Int((old @frames)[page] is not none)
+  claim @pool.free.size == old @pool.free.size + Int((old @frames)[logical_page] is not none)
   claim every other, entry in @frames {
-    if other == page { entry is none } else { identical(entry, (old @frames)[other]) }
+    if other == logical_page { entry is none } else { identical(entry, (old @frames)[other]) }
   }
 
-  if @frames[page].take() is some(frame) { @pool.release(frame) }
-  @ages.remove(page)
+  if @frames[logical_page].take() is some(frame) { @pool.release(frame) }
+  @ages.remove(logical_page)
 }
 
-fn Device.check_number(self, page: Int) fails DeviceError {
-  if not 0 <= page < @frames.size { fail :no_such_page }
+fn Device.check_logical_page(self, logical_page: Int) fails DeviceError {
+  if not 0 <= logical_page < @frames.size { fail :no_such_page }
 }

@@ -195,7 +195,7 @@ pub fn Pool.mark_faulty(edit self, number: Size, position: Size) {
     return
   }
 
-  if @free.get(slot).can_lose(number, position) {
+  if @free.get(slot).partner_has_byte(number, position) {
     @free.mark_faulty(slot, number, position)
   } else {
     var frame = @free.remove(slot)

@@ -7,7 +7,7 @@ import ./pagepair { Config, Device, Endurance }
 pub fn from_table(config: Config, endurances: [List<Endurance>]) -> Device {
   // A new device has all of its capacity, and stores nothing.
   claim result.config == config and result.census().capacity() == config.physical_pages - 1
-  claim every page in 0..config.physical_pages - 1 { result.read(page) is none }
+  claim every logical_page in 0..config.physical_pages - 1 { result.read(logical_page) is none }
 
-  Device.with_endurances(config, (page, cell) => endurances[page][cell])
+  Device.with_endurances(config, (number, cell) => endurances[number][cell])
 }

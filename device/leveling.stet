@@ -33,11 +33,11 @@ fn Device.level(edit self) {
   claim every other, entry in @frames { (entry is none) == ((old @frames)[other] is none) }
   claim every other in 0..@logical_pages() { @read(other) == (old self).read(other) }
 
-  (page, since) = @ages.oldest() else return
+  (logical_page, since) = @ages.oldest() else return
   if since > @writes - @config.physical_pages { return }
 
-  frame = @frames[page] else panic("only stored pages have an age")
-  if @place(page, frame.read(), since: @writes) {
+  frame = @frames[logical_page] else panic("only stored pages have an age")
+  if @place(logical_page, frame.read(), since: @writes) {
     @completed_moves += 1
   } else {
     @abandoned_moves += 1

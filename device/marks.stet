@@ -47,15 +47,17 @@ pub fn Device.mark_faulty(edit self, physical_page: Int, position: Int) fails Ma
   claim @writes == old @writes
   claim @completed_moves == old @completed_moves and @abandoned_moves == old @abandoned_moves
   claim @logical_pages() == (old self).logical_pages()
-  claim every page in 0..@logical_pages() { @read(page) == (old self).read(page) }
+  claim every logical_page in 0..@logical_pages() {
+    @read(logical_page) == (old self).read(logical_page)
+  }
 
   if not 0 <= physical_page < @config.physical_pages { fail :no_such_page }
   if not 0 <= position < @config.page_size { fail :no_such_byte }
 
-  if @page_served_by(physical_page) is some(page) {
-    proof only_its_frame_has(self, page, physical_page, position)
-    edit frame = @frames[page] else panic("the frame was just found")
-    if frame.can_lose(physical_page, position) {
+  if @page_served_by(physical_page) is some(logical_page) {
+    proof only_its_frame_has(self, logical_page, physical_page, position)
+    edit frame = @frames[logical_page] else panic("the frame was just found")
+    if frame.partner_has_byte(physical_page, position) {
       frame.mark_faulty(physical_page, position)
       return
     }
@@ -63,8 +65,8 @@ pub fn Device.mark_faulty(edit self, physical_page: Int, position: Int) fails Ma
     prove frame.faults_at(physical_page, position) == 0
 
     // The data leaves first, since a mark can't be taken back. That puts this frame in the pool.
-    if not @place(page, frame.read(), since: @writes) {
-      proof only_its_frame_has(self, page, physical_page, position)
+    if not @place(logical_page, frame.read(), since: @writes) {
+      proof only_its_frame_has(self, logical_page, physical_page, position)
       @record_census()
       prove @is_recorded()
       fail :no_replacement
@@ -79,7 +81,11 @@ pub fn Device.mark_faulty(edit self, physical_page: Int, position: Int) fails Ma
 fn Device.page_served_by(self, number: Size) -> Size? {
   proved require number < @config.physical_pages
   claim never panics
-  claim if result is some(page) { @serves(number, page) } else { @pool.count_of(number) == 1 }
+  claim if result is some(logical_page) {
+    @serves(number, logical_page)
+  } else {
+    @pool.count_of(number) == 1
+  }
 
   @hints.find_frame(number, @frames)
 }

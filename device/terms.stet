@@ -45,8 +45,8 @@ spec fn Device.pairs(self) -> Int {
 
 spec fn Device.stored_pages(self) -> Int { @frames.count(entry => entry is not none) }
 
-spec fn Device.serves(self, physical: Int, logical: Int) -> Bool {
-  @frames.get(logical) is some(some(frame)) and frame.count_of(physical) > 0
+spec fn Device.serves(self, number: Int, logical_page: Int) -> Bool {
+  @frames.get(logical_page) is some(some(frame)) and frame.count_of(number) > 0
 }
 
 // No physical page serves two logical pages.

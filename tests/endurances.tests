@@ -119,12 +119,13 @@ test "no data that's drawn from a device's seed tells which of its cells are wea
     })
   })
 
-  // Stream 0 is `random.new(seed)`, which `wear_out` uses. A caller's workload may use the others.
+  // Stream 0 is `random.new(seed)`, which `wear_out` uses. A caller's own writes may use the
+  // others.
   for stream in 0..4 {
-    var workloads = List.filled_by(seeds, seed => random.stream(seed, stream))
+    var generators = List.filled_by(seeds, seed => random.stream(seed, stream))
     for _ in 0..4 {
       var drawn = List<u8>()
-      for edit rng in workloads { drawn.append(rng.bytes(1)) }
+      for edit rng in generators { drawn.append(rng.bytes(1)) }
       for cell in 0..config.physical_pages * 8 {
         is_live = live_cells.map(pages => ((pages[cell / 8] >> (cell % 8)) & 1) == 1)
         expect are_independent(drawn, is_live)

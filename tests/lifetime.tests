@@ -54,12 +54,12 @@ fn worn_out(seed: Int) -> List<PageReport> {
   device.inspect()
 }
 
-test "the workload's seed chooses its data, and so which cells stick" {
+test "wear_out's seed chooses its data, and so which cells stick" {
   expect worn_out(1) == worn_out(1)
   expect worn_out(1) != worn_out(2)
 }
 
-// The workload that README.md describes, made of public calls, one sweep at a time.
+// `wear_out` as README.md describes it, made of public calls, one sweep at a time.
 fn wear_out_plainly(edit device: Device, seed: Int) {
   var rng = random.new(seed), last_page = device.logical_pages() - 1
   while last_page >= 0 {
@@ -97,7 +97,7 @@ test "wearing out writes every page in turn, and gives up the last at each refus
   expect device.inspect() == plain.inspect()
 }
 
-test "a device whose workload has the same seed survives as often as chance says" {
+test "a device that's worn out with its own seed survives as often as chance says" {
   // A cell is dead if it draws half a deviation below this mean, as 30.85% do. The first write is
   // acknowledged unless it gives a 1 to a dead cell.
   expected = (1.0 - 0.3085 / 2.0).powi(8)

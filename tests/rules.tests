@@ -1,4 +1,5 @@
-// Wears devices out through the public calls, and checks each rule of NOTES.md after every step.
+// Wears devices out through the public calls, and checks the pairing, the faults, the contents, the
+// census, the costs and the reason for each refusal after every step.
 
 import pagepair { Config, Device, PageReport, Wear }
 import random
