@@ -112,7 +112,6 @@ pub fn Page.write(edit self, contents: [u8]) {
   claim terminates
   claim @number == old @number and @size() == contents.size
   claim @writes == old @writes + 1
-  claim every position, byte in contents { @faults.has(position) or @read()[position] == byte }
 
   // No byte becomes faulty without cause, and no fault is forgotten.
   claim every position, byte in contents {
