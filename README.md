@@ -1,11 +1,155 @@
 # pagepair
-A remapping layer for memory that wears out one cell at a time, with a simulated device under it. It
-verifies each write, patches a page's first stuck cells with pointers to spare cells, and then pairs
-damaged pages whose faults fall in different places. It rematches pairs as they decay, and charts
-usable capacity over the device's life.
+Some persistent memory wears out one cell at a time, so discarding a page for a few stuck bits wastes
+nearly all of it. This Stet package simulates such a memory, under a layer that patches a page's first
+stuck cells and then pairs damaged pages whose faults fall in different places. It's for device
+researchers who want to know how much life spares, pairing and wear leveling would add to a design.
+You describe a device, write to it until it wears out, and chart its usable capacity.
+
+It makes four promises, and [all four are proved](#whats-proved-and-whats-only-tested):
+1. Two pages are paired only if no byte position is faulty in both.
+2. Every acknowledged write reads back exactly.
+3. No physical page serves two logical pages.
+4. When no replacement can be found, a write fails openly and the earlier contents stay readable.
+
+## Age a device and chart its life
+Add the package to your program with `stet add PATH/TO/THIS/FOLDER lab/pagepair`. Then put this in
+src/main.stet, and run it with `stet run src/main.stet`.
+
+```stet
+import lab/pagepair { Config, Device, Wear }
+import lab/pagepair/chart { Series }
+
+fn main() {
+  // Each cell lasts about 1,000 flips.
+  config = Config { physical_pages: 64, page_size: 512, spare_cells: 6 }
+  var device = Device.new(config, Wear { mean: 1000, deviation: 250, seed: 1 })
+
+  contents = List.filled(512, u8(0xa5))
+  device.write(3, contents)  // If this fails, page 3 is as it was.
+  Console.print("page 3 reads back: {device.read(3) == contents}")
+
+  device.wear_out()  // Or age it with writes of your own.
+  life = Series { label: "six spares", history: device.history() }
+  Console.print(chart.text([life]).trim_end())
+}
+```
+
+```output
+page 3 reads back: true
+Usable capacity, as a share of the physical pages
+100% |.....................................
+ 90% |                                     ...
+ 80% |                                        ....
+ 70% |                                            ..
+ 60% |                                              ..
+ 50% |                                                .........
+ 40% |                                                         ..
+ 30% |                                                           .
+ 20% |
+ 10% |
+  0% |                                                            .
+     +-------------------------------------------------------------
+      0                                  45,190 acknowledged writes
+      . six spares
+```
+
+To compare designs, give the chart one `Series` for each. `chart.svg` and `chart.csv_table` take the
+same argument.
+
+## How a device works
+You store data in *logical pages*, and the device chooses which *physical pages* hold it.
+
+**Cells wear out.** A cell can flip a set number of times, which is its *endurance*, and then it sticks
+at its last value. The device reads each write back to find the cells that are wrong.
+
+**Spares patch the first stuck cells.** Each page has a few spare cells, which wear too. Each spare in
+turn goes to the byte that now has the fewest wrong cells, among those that read back wrong and aren't
+already faulty. A tie goes to the lowest position, and within the byte the lowest wrong bit is patched.
+Only once no spare is left do the bytes that are still wrong become *faulty*, and they stay so for good.
+
+**Damaged pages are paired.** A page with a faulty byte can't serve alone. It's paired with the
+longest-waiting page that it fits, which is one that shares none of its faulty positions, or else it
+joins the end of the waiting line. Both pages of a pair get every write. A pair whose faults come to
+meet is split, and both pages are matched afresh.
+
+**A write goes to a free frame.** A *frame* is what holds one logical page: either a single page without
+faults, or a pair. A write tries the free frames in the order that they were freed, and the page's old
+frame is released only once the new one is verified. The write is then *acknowledged*.
+
+**Capacity** is the number of frames, less one that's kept free for overwriting. So n physical pages
+hold at most n - 1 logical ones. If a write, a [move](#leveling) or a [mark](#marks) loses the last free
+frame, the stored pages outnumber the capacity by one. They all stay readable, and writes are refused
+until you discard one.
+
+**A working pair is never split to make more pairs,** and late in a life that can cost a fifth of the
+capacity. After 117,000 of its 120,110 writes, the [demo's](#the-demo) default device has 97 pairs, where the
+best matching of the same faults has 121. That's a capacity of 96 in place of 120.
+
+## The calls
+| Call | What it does |
+|-|-|
+| `Device.new(config, wear)` | Makes a device whose cells' endurances are normally distributed. |
+| `Device.with_endurances(config, f)` | Takes each endurance from `f(physical_page, cell)`, for your own distribution or exact faults. |
+| `write(page, contents)` | Stores a whole logical page. It can fail with `:no_replacement`, `:full` (for a new page), `:no_such_page` or `:wrong_size`. |
+| `read(page)` | Returns the logical page, or none if it isn't stored. |
+| `discard(page)` | Forgets a logical page. This is how you make room after a refused write. |
+| `wear_out(seed)` | Overwrites the logical pages in turn with random bytes, whatever they held. At each refusal, it gives up the last page and tries again, until no capacity is left and nothing is stored. |
+| `wear_out_under(workload)` | Ages the device under a hot and cold [workload](#workloads). Returns how many writes had been acknowledged at the first refusal. |
+| `mark_faulty(physical_page, position)` | [Marks](#marks) one byte as faulty. It can fail with a `MarkError`: `:no_replacement`, `:no_such_page` or `:no_such_byte`. |
+| `census()`, `history()` | Count single pages, pairs and unpaired pages, now or at each change. A census has a `capacity()`. |
+| `costs()` | Counts the completed [moves](#leveling), the abandoned moves and the physical page writes. Each try counts once for a single page and twice for a pair, whether it's for a write, a move or a mark, and whether it holds or fails. |
+| `inspect()` | Lists each physical page's faults, spares, partner, logical page and physical writes. |
+
+### Workloads
+`wear_out_under(Workload { pages: 52, hot_pages: 4, hot_percent: 90, seed: 1 })` discards whatever is
+stored, and writes pages 0 to 51 once each, in order. Then each write goes to one of the first 4 with a
+chance of 90%, and otherwise to a cold page, evenly at random within the group. If either group is
+empty, the other gets every write. Contents are random, and the same device and seed give the same life.
+At each refusal it gives up its last page and goes on, until none is left. A workload may use the
+device's own seed, and so may `wear_out`. The data is still independent of the endurances.
+
+`pages` is from 1 to the number of logical pages, `hot_pages` from 0 to `pages`, and `hot_percent` from
+0 to 100. Anything else fails with a `WorkloadError`, before anything changes.
+`workload.check(logical_pages)` makes the same test without a device.
+
+### Leveling
+Data that nobody rewrites never moves, so hot pages burn out the few free frames. To level the wear,
+give the `Config` a `leveling_interval` of N. The default, 0, turns leveling off.
+- Right after every Nth acknowledged write, the device considers the stored page that was put in its
+  frame longest ago, by a write, a move or a mark. It *moves* that page if at least as many writes have
+  been acknowledged since then as there are physical pages.
+- A move works just like an overwrite with the same contents, so a full device levels too. But it
+  isn't an acknowledged write.
+- If no frame holds the contents, the move is abandoned, and the page stays where it was. The write
+  before it is still acknowledged, but no frame is free, so the next is refused until a discard.
+
+### Marks
+A *mark* is a fault that you declare yourself. To replay a real chip's bad bytes, call `mark_faulty` for
+each, on a new device or part way through its life. From then on it's a faulty byte like any other, and
+`inspect()` lists it. Marking a byte that's already faulty succeeds, and changes nothing.
+- A mark spends no spare. The page's unused spares go on patching its other bytes.
+- A free page that gets its first fault is matched at once, and so are both pages of a free pair whose
+  faults now meet. A waiting page keeps its place in the line, and usable free frames keep their order.
+- A mark never changes what a logical page reads. If the page holds data, and has no partner with that
+  byte, the data is first copied to a free frame, as for an overwrite. That costs physical writes and
+  makes the logical page young again, but it isn't counted as a move.
+- If no frame holds the copy, the mark fails with `:no_replacement`, and the byte stays unmarked. That's so
+  even if a waiting page would fit the marked one. Discard a page and try again. A page number or a
+  position that's out of range changes nothing at all.
+- A mark isn't an acknowledged write. The history dates its change by the writes acknowledged so far.
+
+**A chart's line starts at the history's first entry,** which is the new device, before any marks. A history
+can't tell marks made before the first write from what that write found, since both are dated 0. So such
+a line starts at full capacity and drops at once. With byte p of each page p marked, 64 pages start at the
+top of the chart, though their capacity is 31 before anything is written. To get that number, call
+`census()` after the marks.
+
+**The order of a list matters,** because a working pair is never split to make more pairs. On four new
+pages, the marks (page, byte) (0, 0), (1, 1), (2, 2), (3, 2) pair pages 0 and 1, and leave the other two
+waiting, for a capacity of 0. Swap the middle two, and there are two pairs and a capacity of 1.
 
 ## The demo
-It wears out the same memory under three designs. `--help` lists what you can vary, and
+The demo wears out the same memory under three designs. `--help` lists what you can vary, and
 `--format svg` or `--format csv` prints a file in place of this chart.
 
     stet build demo/main.stet -o tmp/demo
@@ -32,8 +176,9 @@ Usable capacity, as a share of the physical pages
 ```
 
 Given any of `--workload-pages` (all the logical pages by default), `--hot-pages` (0), `--hot-percent`
-(100) and `--leveling-interval` (0), every design runs that [workload](#workloads), and a table under
-the text chart gives its costs. An interval above 0 adds a design that [levels](#leveling) too.
+(100) and `--leveling-interval` (0), even at its default value, every design runs that workload. The text
+chart, but not the SVG or the CSV, then has a table of costs. An interval above 0 adds a fourth design,
+which is the only one that levels.
 
     tmp/demo --pages 64 --page-size 32 --workload-pages 52 --hot-pages 4 --leveling-interval 10
 
@@ -69,183 +214,40 @@ whole life is a little shorter, since the moves wear pages too. It doesn't alway
 device, with 16 hot pages of 200 taking 90% of the writes, the same interval brings the first refusal
 forward from 54,238 writes to 50,398.
 
-## Using the package
-Add it to your program with `stet add PATH/TO/THIS/FOLDER lab/pagepair`.
+## What's proved, and what's only tested
+**The four promises at the top are proved,** for a device of any size with any endurances, as long as
+memory doesn't run out. A page keeps its contents until you overwrite or discard it, whatever other
+writes, discards, moves and marks succeed or fail in between. These are proved too:
+- **Wear and faults.** A cell takes each new bit until its count of flips is used up, and only a flip
+  lowers that count. A new device has the config that you asked for, all its spares and no faults. A byte
+  becomes faulty just when you mark it, or when it reads back wrong with no spare left, and it stays so.
+- **Pairing.** With pairing on, a damaged page takes the first waiting page that it fits, and no two
+  pages that fit are left waiting. No physical page is ever lost.
+- **Refusals.** A write, a mark or a workload that's out of range changes nothing. `:full` means that the
+  stored pages have reached the capacity, and `:no_replacement` that no frame is free. There may have
+  been room before the call, since the frames that it tries can turn out to be worn.
+- **Reports.** `census()` gives the true counts, and `history()` has them in order, up to the present.
+  `inspect()` lists each page once, with exactly its faulty bytes. The pages' own counts of writes add
+  up to the total in `costs()`.
+- **Leveling and marks.** At most one move is tried, right after every Nth acknowledged write, and none
+  with leveling off. A mark spends no spare on its byte, and writes nothing if its page holds no data.
+- **No hang or panic.** A read, a write, a discard or a mark always ends, and doesn't panic unless the
+  device has already made 2^56 physical writes. If `wear_out` or a workload ends, no capacity is left.
 
-```stet
-import lab/pagepair { Config, Device, Wear }
-import lab/pagepair/chart { Series }
+The proofs about a new device cover `Device.new`, and `with_endurances` with a closure that reads any
+table. They aren't run on your own closure. `stet prove --list-claims` lists every claim.
 
-fn main() {
-  config = Config { physical_pages: 64, page_size: 512, spare_cells: 6 }
-  var device = Device.new(config, Wear { mean: 1000, deviation: 250, seed: 1 })
+**How long a device lasts is only tested.** The proofs would allow one that wore out too soon or too late.
+- tests/model.tests compares whole lives with a plain model. That checks which cell gets a spare and that
+  the patch mends it, which frame a write takes, that free frames and waiting pages keep their order,
+  which page leveling moves, when a mark copies data, the history's dates, and the rest of `inspect()`.
+- tests/endurances.tests flips cells until they stick, to check that they last as long as you asked.
+- page.tests checks that sound spares save as many bytes as any other choice could.
+- Other tests check which pages `wear_out` and a workload write, that they end and follow their seeds, and
+  the count at the first refusal.
 
-  contents = List.filled(512, u8(0xa5))
-  device.write(3, contents)  // If this fails, page 3 is as it was.
-  Console.print("page 3 reads back: {device.read(3) == contents}")
-
-  device.wear_out()  // Or age it with writes of your own.
-  Console.print(chart.text([Series { label: "six spares", history: device.history() }]))
-}
-```
-
-| Call | What it does |
-|-|-|
-| `Device.new(config, wear)` | Makes a device whose cells' endurances are normally distributed. |
-| `Device.with_endurances(config, f)` | Takes each endurance from `f(page, cell)`, for your own distribution or exact faults. |
-| `write(page, contents)` | Stores a whole logical page. It can fail with `:no_replacement`, `:full` (for a new page), `:no_such_page` or `:wrong_size`. |
-| `read(page)` | Returns the page, or none if it isn't stored. |
-| `discard(page)` | Forgets a page. This is how you make room after a refused write. |
-| `mark_faulty(physical_page, position)` | [Marks](#marks) one byte as faulty, at any time. It can fail with `:no_replacement`, `:no_such_page` or `:no_such_byte`. |
-| `wear_out(seed)` | Overwrites the pages in turn with random bytes until no capacity is left. At each refusal, it gives up the last page and tries again. |
-| `wear_out_under(workload)` | Ages the device under a hot and cold load, as described below. Returns how many writes had been acknowledged at the first refusal. |
-| `census()`, `history()` | Count single pages, pairs and unpaired pages, now or at each change. A census has a `capacity()`. |
-| `costs()` | Counts the completed moves, the abandoned moves and the physical page writes. Each try counts once for a single page and twice for a pair, whether it's for a write, a move or a mark, and whether it holds or fails. |
-| `inspect()` | Lists each physical page's faults, spares, partner, logical page and physical writes. |
-| `chart.text`, `chart.svg`, `chart.csv_table` | Show the histories of one or more devices. |
-
-### Marks
-To replay a real chip's bad bytes, call `mark_faulty(physical_page, position)` for each, on a new
-device or part way through its life. From then on it's a faulty byte like any other, and `inspect()`
-lists it. Marking a byte that's already faulty succeeds, and changes nothing.
-- A mark spends no spare. The page's unused spares go on patching its other bytes.
-- A free page that gets its first fault is matched at once, and so are both pages of a free pair whose
-  faults now meet. A waiting page keeps its place in the line, and usable free frames keep their order.
-- A mark never changes what a logical page reads. If the page holds data, and has no partner with that
-  byte, the data is first copied to a free frame, as for an overwrite. That costs physical writes and
-  makes the logical page young again, but it isn't counted as a move.
-- If no frame holds the copy, the mark fails with `:no_replacement`, and the byte stays unmarked. That's so
-  even if a waiting page would fit the marked one. Discard a page and try again. A page number or a
-  position that's out of range changes nothing at all. These failures are a `MarkError`.
-- A mark can take the last free frame, and then writes are refused until a discard.
-- A mark isn't an acknowledged write. The history dates its change by the writes acknowledged so far.
-
-**A chart's line starts at the history's first entry,** which is the new device, before any marks. A history
-can't tell marks made before the first write from what that write found, since both are dated 0. So such
-a line starts at full capacity and drops at once. With byte p of each page p marked, 64 pages start at the
-top of the chart, though their capacity is 31 before anything is written. To get that number, call
-`census()` after the marks.
-
-**The order of a list matters,** because a working pair is never split to make more pairs. On four new
-pages, the marks (page, byte) (0, 0), (1, 1), (2, 2), (3, 2) pair pages 0 and 1, and leave the other two
-waiting, for a capacity of 0. Swap the middle two, and there are two pairs and a capacity of 1.
-
-Faults that writes find are paired the same way, and late in a life that can cost a fifth of the capacity.
-After 117,000 of its 120,110 writes, the demo's default device has 97 pairs, where the best matching of
-the same faults has 121. That's a capacity of 96 in place of 120.
-
-### Leveling
-Data that nobody rewrites never moves, so hot pages burn out the few free frames. To level the wear,
-give the `Config` a `leveling_interval` of N. The default, 0, turns leveling off.
-- Right after every Nth acknowledged write, the device considers the stored page that was put in its
-  frame longest ago, by a write, a move or a mark. It moves that page if at least as many writes have
-  been acknowledged since then as there are physical pages.
-- A move works just like an overwrite with the same contents, so a full device levels too. But it
-  isn't an acknowledged write.
-- If no frame holds the contents, the move is abandoned, and the page stays where it was. The write
-  before it is still acknowledged, but no frame is free, so the next is refused until a discard.
-
-### Workloads
-`wear_out_under(Workload { pages: 52, hot_pages: 4, hot_percent: 90, seed: 1 })` discards whatever is
-stored, and writes pages 0 to 51 once each, in order. Then each write goes to one of the first 4 with a
-chance of 90%, and otherwise to a cold page, evenly at random within the group. If either group is
-empty, the other gets every write. Contents are random, and the same device and seed give the same life.
-At each refusal it gives up its last page and goes on, until none is left.
-
-`pages` is from 1 to the number of logical pages, `hot_pages` from 0 to `pages`, and `hot_percent` from
-0 to 100. Anything else fails with a `WorkloadError`, before anything changes.
-`workload.check(logical_pages)` makes the same test without a device.
-
-## How it works
-- **cells.stet:** A cell can flip a set number of times, and then sticks at its last value.
-- **page.stet:** Each write is read back. A wrong cell gets a spare, which wears too. Each spare in turn
-  goes to the byte that now has the fewest wrong cells, among those that read back wrong and aren't
-  already faulty. A tie goes to the lowest position, and within the byte the lowest wrong bit is patched.
-  Only once no spare is left are the bytes that are still wrong marked faulty.
-- **fault_map.stet:** Faults are kept at one bit for each byte, and compared 64 at a time.
-- **frame.stet:** A *frame* holds one logical page. It's a page without faults, or a pair that both
-  get every write.
-- **pool.stet:** A damaged page is paired with the longest-waiting page that it fits. A pair whose
-  faults come to meet is split, and both pages are matched afresh.
-- **free_line.stet:** The free frames are linked in the order that they were freed, so a mark can find
-  one or take it out with no search.
-- **ages.stet:** For leveling, the stored pages are linked in the order that they were put in their
-  frames, so finding the oldest takes no search.
-- **pagepair.stet:** A write goes to a free frame, and the old one is released only once the new one
-  is verified. One frame is kept free for that, so n physical pages hold at most n - 1 logical ones.
-
-## What's proved, and what's tested
-Proved, for a device of any size, with any endurances, as long as memory doesn't run out:
-- **A new device** has the config that was asked for, with every page free, no faulty byte, and each
-  page's spares. No write to a page loses a spare or adds one.
-- **Contents.** An acknowledged write reads back exactly. Writing or discarding another page doesn't
-  change it. After a refused write every page reads as it did before. One with a bad page number or
-  size changes nothing at all.
-- **No hang or panic.** A read, a write, a discard or a mark always ends, and doesn't panic. The one
-  exception is a device that has already made 2^56 physical writes, which panics at the next.
-- **Pairing.** No byte position is faulty in both pages of a pair. With pairing on, no two unpaired
-  pages fit together, and a damaged page takes the first page in the waiting line that it fits, or
-  else joins the end of the line.
-- **Faults.** A write makes a byte faulty just when it still reads back wrong and its page has no spare
-  left. The only other way to a fault is a mark. A faulty byte stays faulty for the rest of the device's
-  life, and `inspect()` lists exactly the faulty bytes.
-- **Marks.** A mark that succeeds leaves its byte faulty, and spends no spare on it. No mark changes what
-  any page reads, or counts as an acknowledged write or a move. It marks no other byte. But if it has to
-  copy data, that copy can use spares and find faults on other pages, as any write can. If the page holds
-  no data, nothing is written.
-- **Refused marks.** A page number or a position is refused exactly when it's out of range, and then
-  nothing changes. A mark fails with `:no_replacement` only if its page holds data, and then the byte
-  isn't faulty.
-- **Pages.** Each physical page is in exactly one place: it serves one logical page, is free, or
-  waits for a partner. So none is lost, and none serves two logical pages.
-- **Counts.** `census()` gives the true numbers of single pages, pairs and unpaired pages, and a
-  write adds to its count of writes only if it's acknowledged. A discard changes no count.
-  Whenever a write or a mark leaves those three numbers changed, `history()` has the new ones. It's in
-  order, and ends at the present. `inspect()` lists each page once, in order.
-- **Capacity.** After an acknowledged write, the stored pages are within the capacity, or one over it
-  if that write's move was abandoned. After `:full` they've reached the capacity, and after
-  `:no_replacement`, from a write or a mark, no frame is free. There may have been room before the call,
-  since the frames that it tries can turn out to be worn. If `wear_out` or a workload ends, no capacity
-  is left and nothing is stored. They panic only where a write would.
-- **Leveling.** A move, completed or abandoned, never changes what any page reads, and the write before
-  it stays acknowledged. A move is tried only right after every Nth acknowledged write, at most one
-  each time, and never with leveling off.
-- **Costs.** Each write to a physical page adds one to that page's count, and nothing else wears it.
-  The counts that `inspect()` gives add up to the total in `costs()`.
-- **Workloads.** One is refused exactly when it's out of range, and then nothing changes.
-- **Wear.** A cell that's written takes the new bit unless its count of flips left is 0. That count
-  falls by one at each flip, and at no other write. This covers the vector code.
-
-Only tested:
-- That `Device.new` draws normal endurances with the mean, the deviation and the seed that were asked
-  for, and that each cell's count starts at its endurance. The tests flip cells and spares until they
-  stick, and measure what they lasted.
-- That `wear_out` ends, writes every page in turn, and follows its seed, and that its data is
-  independent of the endurances.
-- That a workload ends, which pages it writes and how often, that it follows its seed, and that the
-  count it returns is that of its first refusal.
-- That leveling moves the oldest page whenever it's old enough. The list of ages is proved to stay in
-  order, but the whole rule is only compared with the model.
-- The choices that decide how long a device lasts: which cell gets a spare, that a patch mends it,
-  which free frame a write takes, that the waiting line keeps its order, and that a write wears nothing
-  else. The proofs would allow a device that wore out too soon, or too late. So tests/model.tests
-  compares whole lives with a plain model.
-- That sound spares save as many wrong bytes as they could. page.tests tries every other choice.
-- That a mark keeps the free frames in order, and changes nothing when it's repeated. Also that it copies
-  data only when it must, and so isn't refused while the page's partner has the byte. The model takes
-  marks too.
-- That a device with no marks lives as if there were no such call. It's proved that no other call makes
-  one, and the model checks the rest.
-- What else `inspect()` says of each page, and the write at which the history dates a change.
-- That long lists of marks are fast (test/long_lists.sh).
-- That making a device, `history()` and `inspect()` don't panic.
-- The charts, the demo, and that a program can import the package with no grants (test/importer.sh).
-
-tests/rules.tests also checks the pairing, the faults, the contents, the costs and each page's use after
-every step of many small devices' lives.
-
-The proofs about a new device are for `Device.new`, and for `with_endurances` with a closure that reads
-any table (proved.stet). They aren't run on your own closure.
+The charts, the demo, the example above and the speed of marks are also only tested. So is the absence of
+panics in making a device, in `history()` and in `inspect()`.
 
 ## Time and memory
 Every cell has its own count of flips, and every page its own records. At an endurance of 1,000 and with
@@ -280,3 +282,20 @@ waiting line, as a write does. So a list that leaves most pages waiting is slowe
 of all 40,000 pages takes 7 s, and marking 4 million of their bytes at random takes 26 s.
 
 A write also visits each spare that its page has used, so thousands of them slow it down.
+
+## Where the code is
+| File | Its job |
+|-|-|
+| pagepair.stet | It makes a device, and reads, writes and discards. Its opening comment explains the names. |
+| device/ | These parts of pagepair.stet hold its other jobs: aging, leveling, marks, the census and `inspect()`. terms.stet defines the terms that the claims use. |
+| cells.stet, page.stet | They simulate the cells, and verify and patch a page's writes. |
+| fault_map.stet | It keeps faults at one bit for each byte, and compares them 64 at a time. |
+| frame.stet, pool.stet | They define a frame, and match the pages that hold no data. |
+| free_line.stet, ages.stet | They keep the free frames and the stored pages in order, on line.stet's linked list. |
+| hints.stet | It lets a mark find its page without a search. |
+| workload.stet, chart.stet, counts.stet | They choose a workload's pages, draw the charts, and keep counts from overflowing. |
+| proofs/, proved.stet | They hold the lemmas, the saved proofs, and the proof for any table of endurances. |
+
+A module's own tests are beside it, those of the public calls are in tests/, and helpers.tests has what
+they share. The scripts in test/ run built programs. `stet prove --thorough` and then
+`stet test --thorough --scripts` check everything. NOTES.md has the finer rules.

@@ -12,7 +12,12 @@ cd "$work/user"
 stet add "$package" lab/pagepair
 
 awk '/^```/ { inside = ($0 == "```stet"); next } inside' "$package/README.md" > example.txt
-for chart in text svg csv_table; do
+awk '/^```/ { inside = ($0 == "```output"); next } inside' "$package/README.md" > shown.txt
+cp example.txt src/main.stet
+stet run src/main.stet > output.txt
+diff shown.txt output.txt
+
+for chart in svg csv_table; do
   sed "s/chart\.text/chart.$chart/" example.txt > src/main.stet
   stet run src/main.stet > output.txt
   grep 'page 3 reads back: true' output.txt
