@@ -13,7 +13,7 @@ pub type FreeLine {
   empty_slots: List<Size> = [],
   hints: Hints,  // into `slots`
   pub readonly size: Size = 0,
-  // The frames in those slots, in the same order.
+  // The frames, in the order of `line`.
   pub readonly frames: ProofOnly<List<Frame>> = proof_only([]),
 }
   claim @size == @frames.size == @line.order.size == @slots.size - @empty_slots.size
