@@ -161,6 +161,9 @@ pub inline fn Pool.release(edit self, take frame: Frame) {
   }
 
   if frame.is_sound() {
+    // Naming the frame's two pages spares the prover a long search.
+    prove frame.count_of(frame.primary_number()) > 0 and frame.count_of(frame.backup_number()) > 0
+    prove frame.primary_number() < @physical_pages() and frame.backup_number() < @physical_pages()
     @free.push(frame)
     return
   }
